@@ -1,0 +1,65 @@
+// Starts a process with a thread on each of the first few cores.
+fn Kernel.start_job(edit self, width: Size) -> (ProcessId, List<ThreadId>) {
+  job = @spawn_process()
+  var threads = List<ThreadId>()
+  for core in 0..width {
+    threads.push(@spawn_thread(job))
+    @wake(threads[core], core)
+  }
+
+  (job, threads)
+}
+
+test "a thread is charged on each core that it runs on, and not while it sleeps" {
+  var kernel = Kernel.new(cores: 2)
+  (job, threads) = kernel.start_job(1)
+  kernel.run_core(0, 5)
+  kernel.sleep(threads[0])
+  for core in 0..2 { kernel.run_core(core, 1000) }
+  kernel.wake(threads[0], 1)
+  kernel.run_core(1, 7)
+  expect kernel.used(:thread(threads[0])) == 12 and kernel.used(:process(job)) == 12
+}
+
+test "an exited thread's ticks stay in its process's total, once" {
+  var kernel = Kernel.new(cores: 3)
+  (job, threads) = kernel.start_job(3)
+  for core, ticks in [1, 20, 300] { kernel.run_core(core, ticks) }
+  expect kernel.exit_thread(threads[0]) == 1
+  expect kernel.exit_thread(threads[0]) fails :no_such_thread
+  kernel.sleep(threads[2])
+  expect kernel.exit_thread(threads[2]) == 300
+  expect kernel.used(:process(job)) == 321
+  expect kernel.exit_process(job) == 321
+  expect kernel.thread_on(1) is none
+}
+
+test "the ids of what has exited don't find what takes its place" {
+  var kernel = Kernel.new(cores: 1)
+  (job, threads) = kernel.start_job(1)
+  kernel.exit_process(job)
+  _ = kernel.start_job(1)
+  expect kernel.sleep(threads[0]) fails :no_such_thread
+  expect kernel.used(:thread(threads[0])) fails :no_such_thread
+  expect kernel.used(:process(job)) fails :no_such_process
+  expect kernel.spawn_thread(job) fails :no_such_process
+  expect kernel.exit_process(job) fails :no_such_process
+}
+
+test "a core runs one thread, and a thread runs on one core" {
+  var kernel = Kernel.new(cores: 2)
+  (job, threads) = kernel.start_job(1)
+  other = kernel.spawn_thread(job)
+  expect kernel.wake(other, 0) fails :core_busy
+  expect kernel.wake(threads[0], 1) fails :already_running
+  expect kernel.wake(other, each(-1, 2)) fails :no_such_core
+  expect kernel.run_core(each(-1, 2), 1) fails :no_such_core
+}
+
+test "a core refuses to run past what it can count" {
+  var kernel = Kernel.new(cores: 2)
+  (job, _) = kernel.start_job(2)
+  for core in 0..2 { kernel.run_core(core, max_ticks / 2) }
+  expect kernel.run_core(0, 1) fails :counter_full
+  expect kernel.used(:process(job)) == max_ticks
+}
