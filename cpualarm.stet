@@ -1,4 +1,4 @@
-// A simulated kernel that counts the processor time of threads and processes.
+// A simulated kernel with alarms on the processor time that threads and processes use.
 //
 // The caller is the scheduler: it puts threads on cores, takes them off, and lets the cores run.
 
@@ -6,9 +6,15 @@ pub module
 
 import idmap { Groups, Id, IdMap }
 import ./src/account { Account }
+import ./src/alarms { Alarms, Queue }
+import ./src/schedule { Schedule }
 import ./src/units
 
+pub type Alarm = alarms.Alarm
+
 pub const max_ticks = units.max_ticks
+
+const no_interrupt = Int.max_value()  // No counter gets this far.
 
 pub type Ticks = units.Ticks
 pub type Amount = units.Amount
@@ -17,9 +23,18 @@ pub type CoreCount = Int where it >= 1
 // An id belongs to the kernel that made it, which never gives it out again.
 pub type ProcessId = Id<Process>
 pub type ThreadId = Id<Thread>
+pub type AlarmId = alarms.AlarmId
 
 // Whose time is counted.
 pub type Target = thread(ThreadId) | process(ProcessId)
+
+pub data Firing {
+  alarm: AlarmId,
+  target: Target,
+  due: Int,       // The target's time at which the alarm was due.
+  used: Int,      // The target's time when it fired.
+  overruns: Int,  // How many later periods ended without a firing of their own.
+}
 
 // Why a call was refused. A refused call changes nothing.
 pub type Refusal =
@@ -43,12 +58,13 @@ Refusal is Shown {
   }
 }
 
-pub type Process { account: Account = Account.new() }
+pub type Process { account: Account = Account.new(), queue: Queue = Queue.new() }
 
 pub type Thread {
   process: ProcessId,
   core: Int? = none,
   banked: Int = 0,  // The ticks that it used before it came onto its core.
+  queue: Queue = Queue.new(),
 }
 
 // The thread that's on a core.
@@ -60,18 +76,21 @@ type Occupant {
 }
 
 pub type Kernel {
-  counters: List<Int>,  // How many ticks each core has run, busy or idle.
+  counters: List<Int>,    // How many ticks each core has run, busy or idle.
+  interrupts: List<Int>,  // The reading of each core's counter at which it next needs attention.
   occupants: List<Occupant?>,
   counter_capacity: Int,  // The cores share max_ticks equally, so that no total can pass it.
   processes: IdMap<Process> = IdMap.new(),
   threads: IdMap<Thread> = IdMap.new(),
   members: Groups<Process, Thread> = Groups.new(),
+  alarms: Alarms = Alarms.new(),
 }
 
 // Makes a kernel whose cores are idle. They're numbered from 0.
 pub fn Kernel.new(cores: CoreCount) -> Kernel {
   Kernel {
     counters: List.filled(cores, 0),
+    interrupts: List.filled(cores, no_interrupt),
     occupants: List.filled(cores, none),
     counter_capacity: max_ticks / cores,
   }
@@ -102,20 +121,23 @@ pub fn Kernel.sleep(edit self, thread: ThreadId) fails Refusal {
   if runner.core is some(core) { @vacate(core) }
 }
 
-// Ends a thread, and returns the time that it used. That time stays in its process's total.
+// Ends a thread and its alarms, and returns the time that it used. That time stays in its process's
+// total.
 pub fn Kernel.exit_thread(edit self, thread: ThreadId) -> ignorable Int fails Refusal {
   @sleep(thread)
   used = @threads.at(thread).banked
+  @alarms.remove_all(edit @threads.at(thread).queue)
   _ = @members.remove_member(thread)
   _ = @threads.remove(thread)
   used
 }
 
-// Ends a process and all its threads, and returns its final total.
+// Ends a process with all its threads and alarms, and returns its final total.
 pub fn Kernel.exit_process(edit self, process: ProcessId) -> ignorable Int fails Refusal {
   if not @processes.has(process) { fail :no_such_process }
   while @members.members_of(process).last() is some(thread) { @exit_thread(thread) }
   used = @processes.at(process).account.banked
+  @alarms.remove_all(edit @processes.at(process).queue)
   _ = @processes.remove(process)
   used
 }
@@ -124,8 +146,59 @@ pub fn Kernel.exit_process(edit self, process: ProcessId) -> ignorable Int fails
 pub fn Kernel.run_core(edit self, core: Int, ticks: Ticks) fails Refusal {
   counter = @counters.get(core) else fail :no_such_core
   if ticks > @counter_capacity - counter { fail :counter_full }
-  @counters[core] += ticks
+
+  end = counter + ticks
+  while @interrupts[core] <= end {
+    @counters[core] = @interrupts[core]
+    @interrupt(core)
+  }
+
+  @counters[core] = end
 }
+
+// Sets an alarm that fires once the target has used `after` more ticks. With a period, it then
+// repeats, and a late firing doesn't move the later deadlines. This also checks the target.
+pub fn Kernel.set_alarm(
+  edit self,
+  target: Target,
+  after: Amount,
+  period: Amount? = none,
+) -> ignorable AlarmId fails Refusal {
+  @refuse_if_missing(target)
+  used = @fire_due(target)
+  schedule = Schedule.new(used, after, period)
+  alarm = match target {
+    :thread(thread) => @alarms.add(edit @threads.at(thread).queue, target, schedule)
+    :process(process) => @alarms.add(edit @processes.at(process).queue, target, schedule)
+  }
+
+  @plan(target)
+  alarm
+}
+
+// Cancels an alarm, or returns false if it's no longer set. A firing that it has made is kept.
+pub fn Kernel.cancel(edit self, alarm: AlarmId) -> ignorable Bool {
+  // The interrupts are left as they are. One may now come too soon, and will find nothing due.
+  target = @alarms.target_of(alarm) else return false
+  match target {
+    :thread(thread) => @alarms.remove(edit @threads.at(thread).queue, alarm)
+    :process(process) => @alarms.remove(edit @processes.at(process).queue, alarm)
+  }
+
+  true
+}
+
+// Fires all of a target's alarms that are due, and returns exactly how much time it has used.
+pub fn Kernel.check(edit self, target: Target) -> ignorable Int fails Refusal {
+  @refuse_if_missing(target)
+  used = @fire_due(target)
+  @plan(target)
+  used
+}
+
+// Returns the firings since the last call, oldest first. While a firing waits here, its alarm's
+// later periods are added to its overruns.
+pub fn Kernel.take_firings(edit self) -> List<Firing> { @alarms.take_firings() }
 
 // Returns exactly how much time a thread or a process has used.
 pub fn Kernel.used(self, target: Target) -> Int fails Refusal {
@@ -164,11 +237,13 @@ fn Kernel.occupy(edit self, core: Int, thread: ThreadId) {
   slot = @processes.at(process).account.join(core, @counters)
   @threads.at(thread).core = core
   @occupants[core] = Occupant { thread, process, since: @counters[core], slot }
+  @set_interrupt(core)
 }
 
 fn Kernel.vacate(edit self, core: Int) {
   leaver = @occupant(core)
   @occupants[core] = none
+  @interrupts[core] = no_interrupt
 
   edit thread = @threads.at(leaver.thread)
   thread.banked += @counters[core] - leaver.since
@@ -177,4 +252,39 @@ fn Kernel.vacate(edit self, core: Int) {
   edit account = @processes.at(leaver.process).account
   account.leave(leaver.slot, @counters)
   if account.stays.get(leaver.slot) is some(moved) { @occupant(moved.core).slot = leaver.slot }
+}
+
+// Handles the tick that has just brought a core's counter to its interrupt.
+fn Kernel.interrupt(edit self, core: Int) {
+  _ = @fire_due(:thread(@occupant(core).thread))
+  @set_interrupt(core)
+}
+
+// Fires the alarms that are due, and returns the target's time. A call of `plan` has to follow.
+fn Kernel.fire_due(edit self, target: Target) -> Int {
+  match target {
+    :thread(thread) => {
+      used = @thread_time(thread)
+      @alarms.fire_due(edit @threads.at(thread).queue, used)
+      used
+    }
+    :process(id) => {
+      edit process = @processes.at(id)
+      used = process.account.sum(@counters)
+      @alarms.fire_due(edit process.queue, used)
+      used
+    }
+  }
+}
+
+// Arranges for the target's cores to interrupt in time for its next deadline.
+fn Kernel.plan(edit self, target: Target) {
+  if target is :thread(thread) and @threads.at(thread).core is some(core) { @set_interrupt(core) }
+}
+
+fn Kernel.set_interrupt(edit self, core: Int) {
+  occupant = @occupant(core)
+  thread = @threads.at(occupant.thread)
+  thread_due = thread.queue.next_deadline().map(due => occupant.since + due - thread.banked)
+  @interrupts[core] = thread_due else no_interrupt
 }

@@ -63,3 +63,65 @@ test "a core refuses to run past what it can count" {
   expect kernel.run_core(0, 1) fails :counter_full
   expect kernel.used(:process(job)) == max_ticks
 }
+
+// Takes the firings, and returns each one's deadline, time and overruns.
+fn Kernel.take_times(edit self) -> List<(Int, Int, Int)> {
+  @take_firings().map(firing => (firing.due, firing.used, firing.overruns))
+}
+
+test "a thread's alarm fires once, on the exact tick, though the thread sleeps and moves" {
+  var kernel = Kernel.new(cores: 2)
+  (_, threads) = kernel.start_job(1)
+  target = Target.thread(threads[0])
+  kernel.run_core(0, 5)
+  alarm = kernel.set_alarm(target, after: 10)
+  kernel.run_core(0, 9)
+  kernel.sleep(threads[0])
+  for core in 0..2 { kernel.run_core(core, 1000) }
+  expect kernel.take_firings().is_empty()
+
+  kernel.wake(threads[0], 1)
+  kernel.run_core(1, 1000)
+  expect kernel.take_firings() == [Firing { alarm, target, due: 15, used: 15, overruns: 0 }]
+  expect not kernel.cancel(alarm)
+}
+
+test "periods that end while a firing waits to be taken are its overruns" {
+  var kernel = Kernel.new(cores: 1)
+  (_, threads) = kernel.start_job(1)
+  kernel.set_alarm(:thread(threads[0]), after: 3, period: 10)
+  kernel.run_core(0, 42)
+  expect kernel.take_times() == [(3, 3, 3)]
+  kernel.run_core(0, 1)
+  expect kernel.take_times() == [(43, 43, 0)]
+}
+
+test "alarms fire by deadline, and then in the order they were set" {
+  var kernel = Kernel.new(cores: 1)
+  (_, threads) = kernel.start_job(1)
+  var set = List<AlarmId>()
+  for after in [7, 3, 7, 5] { set.push(kernel.set_alarm(:thread(threads[0]), after)) }
+  expect kernel.cancel(set[1]) and not kernel.cancel(set[1])
+  kernel.run_core(0, 7)
+  expect kernel.take_firings().map(firing => firing.alarm) == [set[3], set[0], set[2]]
+}
+
+test "an exit ends a thread's alarms, and keeps their firings" {
+  var kernel = Kernel.new(cores: 1)
+  (_, threads) = kernel.start_job(1)
+  alarm = kernel.set_alarm(:thread(threads[0]), after: 2, period: 2)
+  kernel.run_core(0, 3)
+  kernel.exit_thread(threads[0])
+  expect not kernel.cancel(alarm)
+  expect kernel.take_times() == [(2, 2, 0)]
+  expect kernel.set_alarm(:thread(threads[0]), after: 1) fails :no_such_thread
+}
+
+test "a check reports every whole period of a process" {
+  var kernel = Kernel.new(cores: 2)
+  (job, _) = kernel.start_job(2)
+  kernel.set_alarm(:process(job), after: 10, period: 10)
+  for core in 0..2 { kernel.run_core(core, 17) }
+  expect kernel.check(:process(job)) == 34
+  expect kernel.take_times() == [(10, 34, 2)]
+}
