@@ -76,6 +76,15 @@ type Occupant {
 }
 
 pub type Kernel {
+  // The most ticks that a process can use between an alarm's deadline and its firing.
+  pub readonly tolerance: Ticks,
+
+  // How many times a check has had to add up the counters of a process's cores.
+  pub readonly sums: Int = 0,
+
+  // How many times a core that ran out of its allowance got more without a sum.
+  pub readonly refills: Int = 0,
+
   counters: List<Int>,    // How many ticks each core has run, busy or idle.
   interrupts: List<Int>,  // The reading of each core's counter at which it next needs attention.
   occupants: List<Occupant?>,
@@ -87,8 +96,9 @@ pub type Kernel {
 }
 
 // Makes a kernel whose cores are idle. They're numbered from 0.
-pub fn Kernel.new(cores: CoreCount) -> Kernel {
+pub fn Kernel.new(cores: CoreCount, tolerance: Ticks = 0) -> Kernel {
   Kernel {
+    tolerance,
     counters: List.filled(cores, 0),
     interrupts: List.filled(cores, no_interrupt),
     occupants: List.filled(cores, none),
@@ -118,7 +128,15 @@ pub fn Kernel.wake(edit self, thread: ThreadId, core: Int) fails Refusal {
 // Takes a thread off its core, if it's on one.
 pub fn Kernel.sleep(edit self, thread: ThreadId) fails Refusal {
   runner = @threads.get(thread) else fail :no_such_thread
-  if runner.core is some(core) { @vacate(core) }
+  core = runner.core else return
+  id = runner.process
+  @vacate(core)
+
+  // An alarm that's due mustn't wait for a process that may never run again.
+  process = @processes.at(id)
+  if process.account.stays.is_empty() and process.queue.has_due(process.account.banked) {
+    @check(:process(id))
+  }
 }
 
 // Ends a thread and its alarms, and returns the time that it used. That time stays in its process's
@@ -172,7 +190,7 @@ pub fn Kernel.set_alarm(
     :process(process) => @alarms.add(edit @processes.at(process).queue, target, schedule)
   }
 
-  @plan(target)
+  @plan(target, used)
   alarm
 }
 
@@ -192,7 +210,7 @@ pub fn Kernel.cancel(edit self, alarm: AlarmId) -> ignorable Bool {
 pub fn Kernel.check(edit self, target: Target) -> ignorable Int fails Refusal {
   @refuse_if_missing(target)
   used = @fire_due(target)
-  @plan(target)
+  @plan(target, used)
   used
 }
 
@@ -200,7 +218,8 @@ pub fn Kernel.check(edit self, target: Target) -> ignorable Int fails Refusal {
 // later periods are added to its overruns.
 pub fn Kernel.take_firings(edit self) -> List<Firing> { @alarms.take_firings() }
 
-// Returns exactly how much time a thread or a process has used.
+// Returns exactly how much time a thread or a process has used. Unlike a check, this fires nothing
+// and isn't counted in `sums`.
 pub fn Kernel.used(self, target: Target) -> Int fails Refusal {
   @refuse_if_missing(target)
   match target {
@@ -256,7 +275,19 @@ fn Kernel.vacate(edit self, core: Int) {
 
 // Handles the tick that has just brought a core's counter to its interrupt.
 fn Kernel.interrupt(edit self, core: Int) {
-  _ = @fire_due(:thread(@occupant(core).thread))
+  occupant = @occupant(core)
+  _ = @fire_due(:thread(occupant.thread))
+
+  edit account = @processes.at(occupant.process).account
+  if account.runs_out_at(occupant.slot) == @counters[core] {
+    if account.refill(occupant.slot, @counters) {
+      @refills += 1
+    } else {
+      used = @fire_due(:process(occupant.process))
+      @plan(:process(occupant.process), used)
+    }
+  }
+
   @set_interrupt(core)
 }
 
@@ -270,6 +301,7 @@ fn Kernel.fire_due(edit self, target: Target) -> Int {
     }
     :process(id) => {
       edit process = @processes.at(id)
+      if not process.account.stays.is_empty() { @sums += 1 }
       used = process.account.sum(@counters)
       @alarms.fire_due(edit process.queue, used)
       used
@@ -278,13 +310,22 @@ fn Kernel.fire_due(edit self, target: Target) -> Int {
 }
 
 // Arranges for the target's cores to interrupt in time for its next deadline.
-fn Kernel.plan(edit self, target: Target) {
-  if target is :thread(thread) and @threads.at(thread).core is some(core) { @set_interrupt(core) }
+fn Kernel.plan(edit self, target: Target, used: Int) {
+  match target {
+    :thread(thread) => if @threads.at(thread).core is some(core) { @set_interrupt(core) }
+    :process(id) => {
+      edit process = @processes.at(id)
+      process.account.split(@counters, used, process.queue.next_deadline(), @tolerance)
+      width = process.account.stays.size
+      for slot in 0..width { @set_interrupt(@processes.at(id).account.stays[slot].core) }
+    }
+  }
 }
 
 fn Kernel.set_interrupt(edit self, core: Int) {
   occupant = @occupant(core)
   thread = @threads.at(occupant.thread)
   thread_due = thread.queue.next_deadline().map(due => occupant.since + due - thread.banked)
-  @interrupts[core] = thread_due else no_interrupt
+  runs_out = @processes.at(occupant.process).account.runs_out_at(occupant.slot)
+  @interrupts[core] = min(thread_due else no_interrupt, runs_out else no_interrupt)
 }

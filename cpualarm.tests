@@ -118,10 +118,91 @@ test "an exit ends a thread's alarms, and keeps their firings" {
 }
 
 test "a check reports every whole period of a process" {
-  var kernel = Kernel.new(cores: 2)
+  var kernel = Kernel.new(cores: 2, tolerance: 1000)
   (job, _) = kernel.start_job(2)
   kernel.set_alarm(:process(job), after: 10, period: 10)
   for core in 0..2 { kernel.run_core(core, 17) }
   expect kernel.check(:process(job)) == 34
   expect kernel.take_times() == [(10, 34, 2)]
+}
+
+test "with no tolerance, a process's alarm fires on the exact tick, however the ticks are spread" {
+  var kernel = Kernel.new(cores: 3)
+  (job, _) = kernel.start_job(3)
+  kernel.set_alarm(:process(job), after: 25)
+  for core in 0..2 { kernel.run_core(core, each(0..13)) }
+  kernel.run_core(2, 25)
+  expect kernel.take_times() == [(25, 25, 0)]
+}
+
+test "periods that end within the tolerance are overruns, and later deadlines don't drift" {
+  var kernel = Kernel.new(cores: 1, tolerance: 25)
+  (job, _) = kernel.start_job(1)
+  kernel.set_alarm(:process(job), after: 10, period: 10)
+  kernel.run_core(0, 35)
+  expect kernel.take_times() == [(10, 35, 2)]
+  kernel.run_core(0, 30)
+  expect kernel.take_times() == [(40, 65, 2)]
+}
+
+test "an alarm that's due fires as its process's last thread leaves its core" {
+  var kernel = Kernel.new(cores: 1, tolerance: 100)
+  (job, threads) = kernel.start_job(1)
+  kernel.set_alarm(:process(job), after: 10)
+  kernel.set_alarm(:process(job), after: 11)
+  kernel.run_core(0, 10)
+  match each(0..3) {
+    0 => kernel.sleep(threads[0])
+    1 => _ = kernel.exit_thread(threads[0])
+    else => _ = kernel.exit_process(job)
+  }
+
+  expect kernel.take_times() == [(10, 10, 0)]
+}
+
+test "threads that sleep, wake and exit hand their allowances on without a sum" {
+  var kernel = Kernel.new(cores: 4)
+  (job, threads) = kernel.start_job(4)
+  kernel.set_alarm(:process(job), after: 10_000)
+  kernel.sleep(threads[0])
+  for _ in 0..1000 {
+    worker = kernel.spawn_thread(job)
+    kernel.wake(worker, 0)
+    kernel.run_core(0, 3)
+    kernel.exit_thread(worker)
+  }
+
+  expect kernel.sums == 1  // Setting the alarm took that one.
+  expect kernel.used(:process(job)) == 3000
+}
+
+test "one busy core among many that hold allowances takes a sum for each halving" {
+  var kernel = Kernel.new(cores: 256, tolerance: 1 << 10)
+  (job, _) = kernel.start_job(256)
+  kernel.set_alarm(:process(job), after: 1 << 40)
+  kernel.run_core(7, (1 << 40) + (1 << 10))
+  expect kernel.take_firings().size == 1
+  expect kernel.sums == 1 + 30
+}
+
+test "a process with no alarm takes no sums, and a canceled alarm takes one more at most" {
+  var kernel = Kernel.new(cores: 2)
+  (job, _) = kernel.start_job(2)
+  kernel.run_core(0, 1 << 40)
+  expect kernel.sums == 0 and kernel.refills == 0
+  alarm = kernel.set_alarm(:process(job), after: 5, period: 5)
+  kernel.cancel(alarm)
+  kernel.run_core(0, 1 << 40)
+  expect kernel.sums == 2 and kernel.take_firings().is_empty()
+}
+
+test "the largest amounts, periods and tolerances don't overflow" {
+  var kernel = Kernel.new(cores: 1, tolerance: each(0, max_ticks))
+  (job, threads) = kernel.start_job(1)
+  target = each(Target.process(job), Target.thread(threads[0]))
+  kernel.set_alarm(target, after: max_ticks, period: max_ticks)
+  kernel.run_core(0, max_ticks)
+  kernel.set_alarm(target, after: max_ticks, period: max_ticks)
+  expect kernel.exit_process(job) == max_ticks
+  expect kernel.take_times() == [(max_ticks, max_ticks, 0)]
 }

@@ -23,6 +23,8 @@ pub fn Queue.new() -> Queue { Queue { entries: SortedMap.new() } }
 
 pub fn Queue.next_deadline(self) -> Int? { @entries.first()?.key.0 }
 
+pub fn Queue.has_due(self, used: Int) -> Bool { @next_deadline() is some(due) and due <= used }
+
 pub fn Alarms.new() -> Alarms { Alarms {} }
 
 // Returns none if the alarm is no longer set.
@@ -47,9 +49,9 @@ pub fn Alarms.remove_all(edit self, edit queue: Queue) {
 
 // Fires every alarm in the queue whose deadline `used` has reached.
 pub fn Alarms.fire_due(edit self, edit queue: Queue, used: Int) {
-  while queue.next_deadline() is some(due) and due <= used {
+  while queue.has_due(used) {
     entry = queue.entries.pop_first() else panic("the queue has a deadline")
-    id = entry.value
+    (due, id) = (entry.key.0, entry.value)
     edit alarm = @armed.at(id)
     expiries = alarm.schedule.catch_up(used)
 
