@@ -28,9 +28,13 @@ pub type AlarmId = alarms.AlarmId
 // Whose time is counted.
 pub type Target = thread(ThreadId) | process(ProcessId)
 
+// An alarm only notifies the caller. A limit also stops its target.
+pub type Action = notify | stop
+
 pub data Firing {
   alarm: AlarmId,
   target: Target,
+  action: Action,
   due: Int,       // The target's time at which the alarm was due.
   used: Int,      // The target's time when it fired.
   overruns: Int,  // How many later periods ended without a firing of their own.
@@ -43,6 +47,7 @@ pub type Refusal =
   | no_such_thread
   | core_busy
   | already_running
+  | stopped
   | counter_full
 
 Refusal is Shown {
@@ -53,18 +58,24 @@ Refusal is Shown {
       :no_such_thread => "there is no such thread, or it has exited"
       :core_busy => "another thread is running on that core"
       :already_running => "the thread is already running"
+      :stopped => "a limit has stopped the thread or its process"
       :counter_full => "a core can't count more than its share of max_ticks"
     }
   }
 }
 
-pub type Process { account: Account = Account.new(), queue: Queue = Queue.new() }
+pub type Process {
+  account: Account = Account.new(),
+  queue: Queue = Queue.new(),
+  is_stopped: Bool = false,
+}
 
 pub type Thread {
   process: ProcessId,
   core: Int? = none,
   banked: Int = 0,  // The ticks that it used before it came onto its core.
   queue: Queue = Queue.new(),
+  is_stopped: Bool = false,
 }
 
 // The thread that's on a core.
@@ -120,6 +131,7 @@ pub fn Kernel.spawn_thread(edit self, process: ProcessId) -> ThreadId fails Refu
 // Puts a sleeping thread on an idle core.
 pub fn Kernel.wake(edit self, thread: ThreadId, core: Int) fails Refusal {
   sleeper = @threads.get(thread) else fail :no_such_thread
+  if sleeper.is_stopped or @processes.at(sleeper.process).is_stopped { fail :stopped }
   if sleeper.core is not none { fail :already_running }
   if @thread_on(core) is not none { fail :core_busy }
   @occupy(core, thread)
@@ -128,15 +140,7 @@ pub fn Kernel.wake(edit self, thread: ThreadId, core: Int) fails Refusal {
 // Takes a thread off its core, if it's on one.
 pub fn Kernel.sleep(edit self, thread: ThreadId) fails Refusal {
   runner = @threads.get(thread) else fail :no_such_thread
-  core = runner.core else return
-  id = runner.process
-  @vacate(core)
-
-  // An alarm that's due mustn't wait for a process that may never run again.
-  process = @processes.at(id)
-  if process.account.stays.is_empty() and process.queue.has_due(process.account.banked) {
-    @check(:process(id))
-  }
+  if runner.core is some(core) { @put_to_sleep(core) }
 }
 
 // Ends a thread and its alarms, and returns the time that it used. That time stays in its process's
@@ -182,16 +186,14 @@ pub fn Kernel.set_alarm(
   after: Amount,
   period: Amount? = none,
 ) -> ignorable AlarmId fails Refusal {
-  @refuse_if_missing(target)
-  used = @fire_due(target)
-  schedule = Schedule.new(used, after, period)
-  alarm = match target {
-    :thread(thread) => @alarms.add(edit @threads.at(thread).queue, target, schedule)
-    :process(process) => @alarms.add(edit @processes.at(process).queue, target, schedule)
-  }
+  @arm(target, :notify, after, period)
+}
 
-  @plan(target, used)
-  alarm
+// Sets a one-shot alarm that also stops its target as it fires. The target's threads leave their
+// cores and can't be woken, but its time can be read until the caller exits it.
+pub fn Kernel.set_limit(edit self, target: Target, after: Amount) -> ignorable AlarmId
+    fails Refusal {
+  @arm(target, :stop, after, none)
 }
 
 // Cancels an alarm, or returns false if it's no longer set. A firing that it has made is kept.
@@ -209,9 +211,7 @@ pub fn Kernel.cancel(edit self, alarm: AlarmId) -> ignorable Bool {
 // Fires all of a target's alarms that are due, and returns exactly how much time it has used.
 pub fn Kernel.check(edit self, target: Target) -> ignorable Int fails Refusal {
   @refuse_if_missing(target)
-  used = @fire_due(target)
-  @plan(target, used)
-  used
+  @fire_and_plan(target)
 }
 
 // Returns the firings since the last call, oldest first. While a firing waits here, its alarm's
@@ -241,6 +241,20 @@ fn Kernel.refuse_if_missing(self, target: Target) fails Refusal {
   }
 }
 
+fn Kernel.arm(edit self, target: Target, action: Action, after: Amount, period: Amount?) -> AlarmId
+    fails Refusal {
+  @refuse_if_missing(target)
+  used = @fire_due(target)
+  schedule = Schedule.new(used, after, period)
+  alarm = match target {
+    :thread(thread) => @alarms.add(edit @threads.at(thread).queue, target, action, schedule)
+    :process(process) => @alarms.add(edit @processes.at(process).queue, target, action, schedule)
+  }
+
+  @plan(target, used)
+  alarm
+}
+
 fn Kernel.occupant(self, core: Int) -> edit Occupant {
   @occupants[core] else panic("a core that a thread or a stay names has an occupant")
 }
@@ -257,6 +271,17 @@ fn Kernel.occupy(edit self, core: Int, thread: ThreadId) {
   @threads.at(thread).core = core
   @occupants[core] = Occupant { thread, process, since: @counters[core], slot }
   @set_interrupt(core)
+}
+
+fn Kernel.put_to_sleep(edit self, core: Int) {
+  id = @occupant(core).process
+  @vacate(core)
+
+  // An alarm that's due mustn't wait for a process that may never run again.
+  process = @processes.at(id)
+  if process.account.stays.is_empty() and process.queue.has_due(process.account.banked) {
+    @fire_and_plan(:process(id))
+  }
 }
 
 fn Kernel.vacate(edit self, core: Int) {
@@ -283,42 +308,60 @@ fn Kernel.interrupt(edit self, core: Int) {
     if account.refill(occupant.slot, @counters) {
       @refills += 1
     } else {
-      used = @fire_due(:process(occupant.process))
-      @plan(:process(occupant.process), used)
+      @fire_and_plan(:process(occupant.process))
     }
   }
 
-  @set_interrupt(core)
+  // This comes last, since a stopped thread can only leave once its process has paid for the tick.
+  @plan_thread(occupant.thread)
+}
+
+fn Kernel.fire_and_plan(edit self, target: Target) -> ignorable Int {
+  used = @fire_due(target)
+  @plan(target, used)
+  used
 }
 
 // Fires the alarms that are due, and returns the target's time. A call of `plan` has to follow.
 fn Kernel.fire_due(edit self, target: Target) -> Int {
   match target {
-    :thread(thread) => {
-      used = @thread_time(thread)
-      @alarms.fire_due(edit @threads.at(thread).queue, used)
+    :thread(id) => {
+      used = @thread_time(id)
+      edit thread = @threads.at(id)
+      if @alarms.fire_due(edit thread.queue, used) { thread.is_stopped = true }
       used
     }
     :process(id) => {
       edit process = @processes.at(id)
       if not process.account.stays.is_empty() { @sums += 1 }
       used = process.account.sum(@counters)
-      @alarms.fire_due(edit process.queue, used)
+      if @alarms.fire_due(edit process.queue, used) { process.is_stopped = true }
       used
     }
   }
 }
 
-// Arranges for the target's cores to interrupt in time for its next deadline.
+// Arranges for the target's cores to interrupt in time for its next deadline, or takes it off them
+// if it has been stopped.
 fn Kernel.plan(edit self, target: Target, used: Int) {
   match target {
-    :thread(thread) => if @threads.at(thread).core is some(core) { @set_interrupt(core) }
-    :process(id) => {
-      edit process = @processes.at(id)
-      process.account.split(@counters, used, process.queue.next_deadline(), @tolerance)
-      width = process.account.stays.size
-      for slot in 0..width { @set_interrupt(@processes.at(id).account.stays[slot].core) }
-    }
+    :thread(thread) => @plan_thread(thread)
+    :process(process) => @plan_process(process, used)
+  }
+}
+
+fn Kernel.plan_thread(edit self, id: ThreadId) {
+  core = @threads.at(id).core else return
+  if @threads.at(id).is_stopped { @put_to_sleep(core) } else { @set_interrupt(core) }
+}
+
+fn Kernel.plan_process(edit self, id: ProcessId, used: Int) {
+  edit process = @processes.at(id)
+  process.account.split(@counters, used, process.queue.next_deadline(), @tolerance)
+  (running, is_stopped) = (process.account.stays.size, process.is_stopped)
+  for slot in reverse 0..running {
+    core = @processes.at(id).account.stays[slot].core
+    if is_stopped { @vacate(core) } else { @set_interrupt(core) }
   }
 }
 

@@ -82,7 +82,8 @@ test "a thread's alarm fires once, on the exact tick, though the thread sleeps a
 
   kernel.wake(threads[0], 1)
   kernel.run_core(1, 1000)
-  expect kernel.take_firings() == [Firing { alarm, target, due: 15, used: 15, overruns: 0 }]
+  expect kernel.take_firings()
+    == [Firing { alarm, target, action: :notify, due: 15, used: 15, overruns: 0 }]
   expect not kernel.cancel(alarm)
 }
 
@@ -205,4 +206,41 @@ test "the largest amounts, periods and tolerances don't overflow" {
   kernel.set_alarm(target, after: max_ticks, period: max_ticks)
   expect kernel.exit_process(job) == max_ticks
   expect kernel.take_times() == [(max_ticks, max_ticks, 0)]
+}
+
+test "a limit stops all of a process's threads, and nobody else's" {
+  var kernel = Kernel.new(cores: 3)
+  (job, threads) = kernel.start_job(2)
+  bystander = kernel.spawn_thread(kernel.spawn_process())
+  kernel.wake(bystander, 2)
+  alarm = kernel.set_limit(:process(job), after: 100)
+  for core in 0..3 { kernel.run_core(core, 70) }
+
+  expect kernel.take_firings()
+    == [Firing { alarm, target: :process(job), action: :stop, due: 100, used: 100, overruns: 0 }]
+  expect kernel.thread_on(0) is none and kernel.thread_on(2) == bystander
+  expect kernel.wake(threads[0], 0) fails :stopped
+  latecomer = kernel.spawn_thread(job)
+  expect kernel.wake(latecomer, 0) fails :stopped
+  expect kernel.exit_process(job) == 100
+}
+
+test "a thread's limit stops only that thread" {
+  var kernel = Kernel.new(cores: 2, tolerance: 50)
+  (job, threads) = kernel.start_job(2)
+  kernel.set_limit(:thread(threads[0]), after: 10)
+  for core in 0..2 { kernel.run_core(core, 100) }
+  expect kernel.used(:process(job)) == 110
+  expect kernel.wake(threads[0], 0) fails :stopped
+}
+
+test "a thread's limit, its process's limit and an alarm can all fall on one tick" {
+  var kernel = Kernel.new(cores: 2)
+  (job, threads) = kernel.start_job(2)
+  kernel.set_limit(:thread(threads[0]), after: 10)
+  kernel.set_limit(:process(job), after: 10)
+  kernel.set_alarm(:process(job), after: 10)
+  kernel.run_core(0, 100)
+  expect kernel.take_times() == [(10, 10, 0), (10, 10, 0), (10, 10, 0)]
+  expect kernel.used(:process(job)) == 10
 }

@@ -2,13 +2,13 @@
 
 import idmap { Id, IdMap }
 import sorted { SortedMap }
-import ../cpualarm { Firing, Target }
+import ../cpualarm { Action, Firing, Target }
 import ./schedule { Schedule }
 
 pub type AlarmId = Id<Alarm>
 
 // `serial` keeps alarms with the same deadline in the order they were set.
-pub type Alarm { target: Target, schedule: Schedule, serial: Int }
+pub type Alarm { target: Target, action: Action, schedule: Schedule, serial: Int }
 
 // The alarms on one thread or process, by deadline and serial.
 pub type Queue { entries: SortedMap<(Int, Int), AlarmId> }
@@ -30,8 +30,14 @@ pub fn Alarms.new() -> Alarms { Alarms {} }
 // Returns none if the alarm is no longer set.
 pub fn Alarms.target_of(self, id: AlarmId) -> Target? { @armed.get(id)?.target }
 
-pub fn Alarms.add(edit self, edit queue: Queue, target: Target, schedule: Schedule) -> AlarmId {
-  alarm = Alarm { target, schedule, serial: @next_serial }
+pub fn Alarms.add(
+  edit self,
+  edit queue: Queue,
+  target: Target,
+  action: Action,
+  schedule: Schedule,
+) -> AlarmId {
+  alarm = Alarm { target, action, schedule, serial: @next_serial }
   @next_serial += 1
   id = @armed.add(alarm)
   _ = queue.entries.put(alarm.key(), id)
@@ -47,19 +53,29 @@ pub fn Alarms.remove_all(edit self, edit queue: Queue) {
   while queue.entries.pop_first() is some(entry) { _ = @armed.remove(entry.value) }
 }
 
-// Fires every alarm in the queue whose deadline `used` has reached.
-pub fn Alarms.fire_due(edit self, edit queue: Queue, used: Int) {
+// Fires every alarm in the queue whose deadline `used` has reached. Returns true if one was a
+// limit.
+pub fn Alarms.fire_due(edit self, edit queue: Queue, used: Int) -> Bool {
+  var has_hit_limit = false
   while queue.has_due(used) {
     entry = queue.entries.pop_first() else panic("the queue has a deadline")
     (due, id) = (entry.key.0, entry.value)
     edit alarm = @armed.at(id)
     expiries = alarm.schedule.catch_up(used)
+    if alarm.action is :stop { has_hit_limit = true }
 
     // An alarm has one pending firing at most, so a caller who's slow to take them costs no memory.
     if edit @pending.get(id) is some(firing) {
       firing.overruns += expiries
     } else {
-      @pending[id] = Firing { alarm: id, target: alarm.target, due, used, overruns: expiries - 1 }
+      @pending[id] = Firing {
+        alarm: id,
+        target: alarm.target,
+        action: alarm.action,
+        due,
+        used,
+        overruns: expiries - 1,
+      }
     }
 
     if alarm.schedule.deadline() is none {
@@ -68,6 +84,8 @@ pub fn Alarms.fire_due(edit self, edit queue: Queue, used: Int) {
       _ = queue.entries.put(alarm.key(), id)
     }
   }
+
+  has_hit_limit
 }
 
 pub fn Alarms.take_firings(edit self) -> List<Firing> {
