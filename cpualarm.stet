@@ -178,6 +178,22 @@ pub fn Kernel.run_core(edit self, core: Int, ticks: Ticks) fails Refusal {
   @counters[core] = end
 }
 
+// Lets every core run. Within each tick, the cores take turns in the order of their numbers.
+pub fn Kernel.run(edit self, ticks: Ticks) fails Refusal {
+  @refuse_if_full(ticks)
+  var done = 0
+  while done < ticks { done += @run_to_interrupt(ticks - done) }
+}
+
+// Like `run`, but ends with the tick in which an alarm fires, so that the caller can respond to it.
+// Returns how many ticks each core ran, which is 0 if a firing is already waiting to be taken.
+pub fn Kernel.run_until_firing(edit self, ticks: Ticks) -> Int fails Refusal {
+  @refuse_if_full(ticks)
+  var done = 0
+  while done < ticks and not @alarms.has_firings() { done += @run_to_interrupt(ticks - done) }
+  done
+}
+
 // Sets an alarm that fires once the target has used `after` more ticks. With a period, it then
 // repeats, and a late firing doesn't move the later deadlines. This also checks the target.
 pub fn Kernel.set_alarm(
@@ -241,6 +257,11 @@ fn Kernel.refuse_if_missing(self, target: Target) fails Refusal {
   }
 }
 
+fn Kernel.refuse_if_full(self, ticks: Ticks) fails Refusal {
+  highest = @counter_capacity - ticks
+  if @counters.any(counter => counter > highest) { fail :counter_full }
+}
+
 fn Kernel.arm(edit self, target: Target, action: Action, after: Amount, period: Amount?) -> AlarmId
     fails Refusal {
   @refuse_if_missing(target)
@@ -296,6 +317,28 @@ fn Kernel.vacate(edit self, core: Int) {
   edit account = @processes.at(leaver.process).account
   account.leave(leaver.slot, @counters)
   if account.stays.get(leaver.slot) is some(moved) { @occupant(moved.core).slot = leaver.slot }
+}
+
+// Runs every core through the next tick in which one interrupts, or for `limit` ticks if that's
+// sooner. Returns how many ticks that was.
+fn Kernel.run_to_interrupt(edit self, limit: Int) -> Int {
+  skipped = skip_quiet_ticks(edit @counters, @interrupts, limit - 1)
+  for core in 0..@counters.size {
+    @counters[core] += 1
+    if @counters[core] == @interrupts[core] { @interrupt(core) }
+  }
+
+  skipped + 1
+}
+
+// Moves all the counters on together, by as much of `limit` as they can go with no interrupt.
+simd fn skip_quiet_ticks(edit counters: [Int], interrupts: [Int], limit: Int) -> Int {
+  require counters.size == interrupts.size
+
+  var quiet = limit
+  for core, counter in counters { quiet = min(quiet, interrupts[core] - counter - 1) }
+  for edit counter in counters { counter += quiet }
+  quiet
 }
 
 // Handles the tick that has just brought a core's counter to its interrupt.

@@ -244,3 +244,32 @@ test "a thread's limit, its process's limit and an alarm can all fall on one tic
   expect kernel.take_times() == [(10, 10, 0), (10, 10, 0), (10, 10, 0)]
   expect kernel.used(:process(job)) == 10
 }
+
+test "a limit stops a job partway through a tick of many cores" {
+  var kernel = Kernel.new(cores: 64)
+  (job, _) = kernel.start_job(64)
+  kernel.set_limit(:process(job), after: 1_000_003)
+  kernel.run(1_000_000)
+  expect kernel.used(:process(job)) == 1_000_003
+  expect kernel.sums == 3
+}
+
+test "a run can end at the first firing" {
+  var kernel = Kernel.new(cores: 4)
+  (job, _) = kernel.start_job(4)
+  kernel.set_alarm(:process(job), after: 102)
+  expect kernel.run_until_firing(1000) == 26
+  expect kernel.run_until_firing(1000) == 0
+  expect kernel.take_times() == [(102, 102, 0)]
+  expect kernel.run_until_firing(1000) == 1000
+}
+
+test "no core runs if one of them is too full" {
+  var kernel = Kernel.new(cores: 2)
+  (job, _) = kernel.start_job(1)
+  kernel.run_core(1, max_ticks / 2 - 5)
+  expect kernel.run(6) fails :counter_full
+  expect kernel.run_until_firing(6) fails :counter_full
+  kernel.run(5)
+  expect kernel.used(:process(job)) == 5
+}

@@ -88,6 +88,8 @@ pub fn Alarms.fire_due(edit self, edit queue: Queue, used: Int) -> Bool {
   has_hit_limit
 }
 
+pub fn Alarms.has_firings(self) -> Bool { not @pending.is_empty() }
+
 pub fn Alarms.take_firings(edit self) -> List<Firing> {
   if @pending.is_empty() { return [] }
   replace(edit @pending, Map()).values()
