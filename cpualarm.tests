@@ -273,3 +273,12 @@ test "no core runs if one of them is too full" {
   kernel.run(5)
   expect kernel.used(:process(job)) == 5
 }
+
+test "a check stops a job whose limit is due, though the tolerance isn't up" {
+  var kernel = Kernel.new(cores: 2, tolerance: 100)
+  (job, _) = kernel.start_job(2)
+  kernel.set_limit(:process(job), after: 10)
+  kernel.run(6)
+  expect kernel.check(:process(job)) == 12
+  expect kernel.take_times() == [(10, 12, 0)] and kernel.thread_on(0) is none
+}

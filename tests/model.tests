@@ -1,0 +1,229 @@
+// Runs random schedules on the kernel and on a plain model, which adds every tick to a total for
+// its thread and one for its process, and has no allowances.
+//
+// The spec lets an alarm fire anywhere in its tolerance, so the model judges the kernel's firings
+// and doesn't predict them.
+
+import cpualarm { Action, AlarmId, Firing, Kernel, ProcessId, Target, ThreadId }
+import random { Rng }
+
+type Cores = Int where 1 <= it <= 9
+type Tolerance = Int where 0 <= it <= 60
+
+type PlainAlarm { target: Target, action: Action, first: Int, period: Int?, reported: Int = 0 }
+
+fn PlainAlarm.expiries(self, used: Int) -> Int {
+  if used < @first { return 0 }
+  if @period is some(period) { 1 + (used - @first) / period } else { 1 }
+}
+
+type World {
+  kernel: Kernel,
+  rng: Rng,
+  tolerance: Int,
+  running: List<ThreadId?>,
+  processes: List<ProcessId> = [],
+  owners: Map<ThreadId, ProcessId> = Map(),
+  used: Map<Target, Int> = Map(),
+  stopped: Set<Target> = Set(),
+  alarms: Map<AlarmId, PlainAlarm> = Map(),
+}
+
+test "the kernel keeps every rule, whatever its threads do" (
+  seed: u32,
+  cores: Cores,
+  tolerance: Tolerance,
+) {
+  var world = World {
+    kernel: Kernel.new(cores, tolerance),
+    rng: random.new(seed),
+    tolerance,
+    running: List.filled(cores, none),
+  }
+
+  for _ in 0..500 {
+    world.step()
+    world.judge(world.kernel.take_firings())
+  }
+}
+
+fn World.step(edit self) {
+  if @processes.size < 2 { return @spawn_process() }
+  if @owners.size < @running.size + 2 { return @spawn_thread() }
+  thread = @owners.key_at(@rng.below(@owners.size))
+  process = @owners[thread]
+  target: Target = if @rng.below(4) == 0 { :thread(thread) } else { :process(process) }
+  match @rng.below(100) {
+    0..=34 => @wake(thread)
+    35..=74 => @run()
+    75..=84 => @sleep(thread)
+    85..=91 => @set_alarm(target)
+    92..=93 => @cancel()
+    94..=95 => @check(target)
+    96..=98 => @exit_thread(thread)
+    else => @exit_process(process)
+  }
+}
+
+fn World.spawn_process(edit self) {
+  process = @kernel.spawn_process()
+  @processes.push(process)
+  @used[:process(process)] = 0
+}
+
+fn World.spawn_thread(edit self) {
+  process = @processes[@rng.below(@processes.size)]
+  thread = @kernel.spawn_thread(process)
+  @owners[thread] = process
+  @used[:thread(thread)] = 0
+}
+
+fn World.wake(edit self, thread: ThreadId) {
+  core = @rng.below(@running.size)
+  if @charged_for(thread).any(target => @stopped.has(target)) {
+    expect @kernel.wake(thread, core) fails :stopped
+  } else if @running.has(thread) {
+    expect @kernel.wake(thread, core) fails :already_running
+  } else if @running[core] is not none {
+    expect @kernel.wake(thread, core) fails :core_busy
+  } else {
+    @kernel.wake(thread, core)
+    @running[core] = thread
+  }
+}
+
+fn World.sleep(edit self, thread: ThreadId) {
+  sums = @kernel.sums
+  @kernel.sleep(thread)
+  @take_off_cores(:thread(thread))
+  expect @kernel.sums == sums
+}
+
+fn World.run(edit self) {
+  var ticks = @rng.below(if @rng.below(4) == 0 { 100 } else { 5 })
+  var cores = List.filled_by(@running.size, core => core)
+  match @rng.below(4) {
+    0 => @kernel.run(ticks)
+    1 => ticks = @kernel.run_until_firing(ticks)
+    else => {
+      cores = [@rng.below(cores.size)]
+      @kernel.run_core(cores[0], ticks)
+    }
+  }
+
+  firings = @kernel.take_firings()
+  stops = firings.filter(firing => firing.action is :stop)
+  for _ in 0..ticks {
+    for core in cores { @tick(core, stops) }
+  }
+
+  @judge(firings)
+}
+
+fn World.tick(edit self, core: Int, stops: [Firing]) {
+  thread = @running[core] else return
+  for target in @charged_for(thread) { @used[target] += 1 }
+  for stop in stops {
+    if @used[stop.target] == stop.used { @take_off_cores(stop.target) }
+  }
+}
+
+fn World.set_alarm(edit self, target: Target) {
+  after = 1 + @rng.below(if @rng.below(2) == 0 { 1000 } else { 20 })
+  action: Action = if @rng.below(8) == 0 { :stop } else { :notify }
+  period: Int? = if action is :notify and @rng.below(2) == 0 { 1 + @rng.below(after) } else { none }
+  id = match action {
+    :stop => @kernel.set_limit(target, after)
+    :notify => @kernel.set_alarm(target, after, period)
+  }
+
+  @alarms[id] = PlainAlarm { target, action, first: @used[target] + after, period }
+  @expect_checked(target)
+}
+
+fn World.cancel(edit self) {
+  if @alarms.is_empty() { return }
+  id = @alarms.key_at(@rng.below(@alarms.size))
+  expect @kernel.cancel(id) == (@alarms[id].period is not none or @alarms[id].reported == 0)
+  @alarms.swap_remove(id)
+}
+
+fn World.check(edit self, target: Target) {
+  expect @kernel.check(target) == @used[target]
+  @expect_checked(target)
+}
+
+fn World.exit_thread(edit self, thread: ThreadId) {
+  expect @kernel.exit_thread(thread) == @used[:thread(thread)]
+  @take_off_cores(:thread(thread))
+  @owners.swap_remove(thread)
+  @expect_ended([:thread(thread)])
+}
+
+fn World.exit_process(edit self, process: ProcessId) {
+  expect @kernel.exit_process(process) == @used[:process(process)]
+  @take_off_cores(:process(process))
+  threads = @owners.filter((_, owner) => owner == process).map((id, _) => Target.thread(id))
+  @owners.retain((_, owner) => owner != process)
+  @processes.retain(other => other != process)
+  @expect_ended(threads + [:process(process)])
+}
+
+fn World.charged_for(self, thread: ThreadId) -> [Target; 2] {
+  [:thread(thread), :process(@owners[thread])]
+}
+
+fn World.take_off_cores(edit self, target: Target) {
+  for core in 0..@running.size {
+    if @running[core] is some(thread) and @charged_for(thread).has(target) { @running[core] = none }
+  }
+}
+
+// Only a process that's running may be behind with its alarms.
+fn World.allowed_lag(self, target: Target) -> Int {
+  :process(process) = target else return 0
+  if @running.any(on => on is some(thread) and @owners[thread] == process) { @tolerance } else { 0 }
+}
+
+fn World.judge(edit self, firings: [Firing]) {
+  for firing in firings {
+    edit alarm = @alarms[firing.alarm]
+    expect firing.target == alarm.target and firing.action == alarm.action
+    expect firing.due == alarm.first + alarm.reported * (alarm.period else 0)
+    expect firing.due <= firing.used <= @used[alarm.target]
+    expect firing.used - firing.due <= if alarm.target is :thread(_) { 0 } else { @tolerance }
+    expect firing.overruns >= 0
+    alarm.reported += 1 + firing.overruns
+    if firing.action is :stop {
+      expect @used[firing.target] == firing.used
+      @stopped.add(firing.target)
+      @take_off_cores(firing.target)
+    }
+  }
+
+  for _, alarm in @alarms {
+    used = @used[alarm.target]
+    expect alarm.reported <= alarm.expiries(used)
+    expect alarm.reported >= alarm.expiries(used - @allowed_lag(alarm.target))
+  }
+
+  for id in @processes { expect @kernel.used(:process(id)) == @used[:process(id)] }
+  for id, _ in @owners { expect @kernel.used(:thread(id)) == @used[:thread(id)] }
+  for core, thread in @running { expect @kernel.thread_on(core) == thread }
+}
+
+fn World.expect_checked(edit self, target: Target) {
+  @judge(@kernel.take_firings())
+  for _, alarm in @alarms {
+    if alarm.target == target { expect alarm.reported == alarm.expiries(@used[target]) }
+  }
+}
+
+fn World.expect_ended(edit self, targets: [Target]) {
+  @judge(@kernel.take_firings())
+  for id, alarm in @alarms {
+    if targets.has(alarm.target) { expect not @kernel.cancel(id) }
+  }
+
+  @alarms.retain((_, alarm) => not targets.has(alarm.target))
+}
