@@ -227,7 +227,9 @@ pub fn Kernel.cancel(edit self, alarm: AlarmId) -> ignorable Bool {
 // Fires all of a target's alarms that are due, and returns exactly how much time it has used.
 pub fn Kernel.check(edit self, target: Target) -> ignorable Int fails Refusal {
   @refuse_if_missing(target)
-  @fire_and_plan(target)
+  used = @fire_due(target)
+  @plan(target, used)
+  used
 }
 
 // Returns the firings since the last call, oldest first. While a firing waits here, its alarm's
@@ -301,7 +303,7 @@ fn Kernel.put_to_sleep(edit self, core: Int) {
   // An alarm that's due mustn't wait for a process that may never run again.
   process = @processes.at(id)
   if process.account.stays.is_empty() and process.queue.has_due(process.account.banked) {
-    @fire_and_plan(:process(id))
+    @check_process(id)
   }
 }
 
@@ -351,7 +353,7 @@ fn Kernel.interrupt(edit self, core: Int) {
     if account.refill(occupant.slot, @counters) {
       @refills += 1
     } else {
-      @fire_and_plan(:process(occupant.process))
+      @check_process(occupant.process)
     }
   }
 
@@ -359,10 +361,9 @@ fn Kernel.interrupt(edit self, core: Int) {
   @plan_thread(occupant.thread)
 }
 
-fn Kernel.fire_and_plan(edit self, target: Target) -> ignorable Int {
-  used = @fire_due(target)
-  @plan(target, used)
-  used
+fn Kernel.check_process(edit self, id: ProcessId) {
+  used = @fire_due(:process(id))
+  @plan_process(id, used)
 }
 
 // Fires the alarms that are due, and returns the target's time. A call of `plan` has to follow.
