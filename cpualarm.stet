@@ -7,14 +7,11 @@ pub module
 import idmap { Groups, Id, IdMap }
 import ./src/account { Account }
 import ./src/alarms { Alarms, Queue }
+import ./src/counters { Counters, no_interrupt }
 import ./src/schedule { Schedule }
 import ./src/units
 
-pub type Alarm = alarms.Alarm
-
 pub const max_ticks = units.max_ticks
-
-const no_interrupt = Int.max_value()  // No counter gets this far.
 
 pub type Ticks = units.Ticks
 pub type Amount = units.Amount
@@ -64,6 +61,9 @@ Refusal is Shown {
   }
 }
 
+// Process, Thread and Alarm are only public because their ids' types name them.
+pub type Alarm = alarms.Alarm
+
 pub type Process {
   account: Account = Account.new(),
   queue: Queue = Queue.new(),
@@ -96,10 +96,8 @@ pub type Kernel {
   // How many times a core that ran out of its allowance got more without a sum.
   pub readonly refills: Int = 0,
 
-  counters: List<Int>,    // How many ticks each core has run, busy or idle.
-  interrupts: List<Int>,  // The reading of each core's counter at which it next needs attention.
+  counters: Counters,
   occupants: List<Occupant?>,
-  counter_capacity: Int,  // The cores share max_ticks equally, so that no total can pass it.
   processes: IdMap<Process> = IdMap.new(),
   threads: IdMap<Thread> = IdMap.new(),
   members: Groups<Process, Thread> = Groups.new(),
@@ -108,13 +106,7 @@ pub type Kernel {
 
 // Makes a kernel whose cores are idle. They're numbered from 0.
 pub fn Kernel.new(cores: CoreCount, tolerance: Ticks = 0) -> Kernel {
-  Kernel {
-    tolerance,
-    counters: List.filled(cores, 0),
-    interrupts: List.filled(cores, no_interrupt),
-    occupants: List.filled(cores, none),
-    counter_capacity: max_ticks / cores,
-  }
+  Kernel { tolerance, counters: Counters.new(cores), occupants: List.filled(cores, none) }
 }
 
 // Makes a process with no threads. It lasts until `exit_process`, even if its threads all exit.
@@ -166,32 +158,28 @@ pub fn Kernel.exit_process(edit self, process: ProcessId) -> ignorable Int fails
 
 // Lets one core run, while the others stand still.
 pub fn Kernel.run_core(edit self, core: Int, ticks: Ticks) fails Refusal {
-  counter = @counters.get(core) else fail :no_such_core
-  if ticks > @counter_capacity - counter { fail :counter_full }
-
-  end = counter + ticks
-  while @interrupts[core] <= end {
-    @counters[core] = @interrupts[core]
-    @interrupt(core)
-  }
-
-  @counters[core] = end
+  end = @counters.end_of_solo(core, ticks)
+  while @counters.run_solo(core, end) { @interrupt(core) }
 }
 
 // Lets every core run. Within each tick, the cores take turns in the order of their numbers.
 pub fn Kernel.run(edit self, ticks: Ticks) fails Refusal {
-  @refuse_if_full(ticks)
-  var done = 0
-  while done < ticks { done += @run_to_interrupt(ticks - done) }
+  end = @counters.end_of_rounds(ticks)
+  while @counters.run_rounds(end) is some(core) { @interrupt(core) }
 }
 
 // Like `run`, but ends with the tick in which an alarm fires, so that the caller can respond to it.
 // Returns how many ticks each core ran, which is 0 if a firing is already waiting to be taken.
 pub fn Kernel.run_until_firing(edit self, ticks: Ticks) -> Int fails Refusal {
-  @refuse_if_full(ticks)
-  var done = 0
-  while done < ticks and not @alarms.has_firings() { done += @run_to_interrupt(ticks - done) }
-  done
+  start = @counters.rounds
+  var end = @counters.end_of_rounds(ticks)
+  if @alarms.has_firings() { return 0 }
+  while @counters.run_rounds(end) is some(core) {
+    @interrupt(core)
+    if @alarms.has_firings() { end = @counters.rounds + 1 }
+  }
+
+  end - start
 }
 
 // Sets an alarm that fires once the target has used `after` more ticks. With a period, it then
@@ -259,11 +247,6 @@ fn Kernel.refuse_if_missing(self, target: Target) fails Refusal {
   }
 }
 
-fn Kernel.refuse_if_full(self, ticks: Ticks) fails Refusal {
-  highest = @counter_capacity - ticks
-  if @counters.any(counter => counter > highest) { fail :counter_full }
-}
-
 fn Kernel.arm(edit self, target: Target, action: Action, after: Amount, period: Amount?) -> AlarmId
     fails Refusal {
   @refuse_if_missing(target)
@@ -285,14 +268,14 @@ fn Kernel.occupant(self, core: Int) -> edit Occupant {
 fn Kernel.thread_time(self, id: ThreadId) -> Int {
   thread = @threads.at(id)
   core = thread.core else return thread.banked
-  thread.banked + @counters[core] - @occupant(core).since
+  thread.banked + @counters.at(core) - @occupant(core).since
 }
 
 fn Kernel.occupy(edit self, core: Int, thread: ThreadId) {
   process = @threads.at(thread).process
   slot = @processes.at(process).account.join(core, @counters)
   @threads.at(thread).core = core
-  @occupants[core] = Occupant { thread, process, since: @counters[core], slot }
+  @occupants[core] = Occupant { thread, process, since: @counters.at(core), slot }
   @set_interrupt(core)
 }
 
@@ -310,37 +293,15 @@ fn Kernel.put_to_sleep(edit self, core: Int) {
 fn Kernel.vacate(edit self, core: Int) {
   leaver = @occupant(core)
   @occupants[core] = none
-  @interrupts[core] = no_interrupt
+  @counters.set_interrupt(core, no_interrupt)
 
   edit thread = @threads.at(leaver.thread)
-  thread.banked += @counters[core] - leaver.since
+  thread.banked += @counters.at(core) - leaver.since
   thread.core = none
 
   edit account = @processes.at(leaver.process).account
   account.leave(leaver.slot, @counters)
   if account.stays.get(leaver.slot) is some(moved) { @occupant(moved.core).slot = leaver.slot }
-}
-
-// Runs every core through the next tick in which one interrupts, or for `limit` ticks if that's
-// sooner. Returns how many ticks that was.
-fn Kernel.run_to_interrupt(edit self, limit: Int) -> Int {
-  skipped = skip_quiet_ticks(edit @counters, @interrupts, limit - 1)
-  for core in 0..@counters.size {
-    @counters[core] += 1
-    if @counters[core] == @interrupts[core] { @interrupt(core) }
-  }
-
-  skipped + 1
-}
-
-// Moves all the counters on together, by as much of `limit` as they can go with no interrupt.
-simd fn skip_quiet_ticks(edit counters: [Int], interrupts: [Int], limit: Int) -> Int {
-  require counters.size == interrupts.size
-
-  var quiet = limit
-  for core, counter in counters { quiet = min(quiet, interrupts[core] - counter - 1) }
-  for edit counter in counters { counter += quiet }
-  quiet
 }
 
 // Handles the tick that has just brought a core's counter to its interrupt.
@@ -349,7 +310,7 @@ fn Kernel.interrupt(edit self, core: Int) {
   _ = @fire_due(:thread(occupant.thread))
 
   edit account = @processes.at(occupant.process).account
-  if account.runs_out_at(occupant.slot) == @counters[core] {
+  if account.runs_out_at(occupant.slot) == @counters.at(core) {
     if account.refill(occupant.slot, @counters) {
       @refills += 1
     } else {
@@ -414,5 +375,5 @@ fn Kernel.set_interrupt(edit self, core: Int) {
   thread = @threads.at(occupant.thread)
   thread_due = thread.queue.next_deadline().map(due => occupant.since + due - thread.banked)
   runs_out = @processes.at(occupant.process).account.runs_out_at(occupant.slot)
-  @interrupts[core] = min(thread_due else no_interrupt, runs_out else no_interrupt)
+  @counters.set_interrupt(core, min(thread_due else no_interrupt, runs_out else no_interrupt))
 }

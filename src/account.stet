@@ -8,6 +8,7 @@
 // onto, draws on the reserve, and a core that it leaves gives back what it didn't use. Only a core
 // that runs out when the reserve is empty needs a sum, and by then half the time has been used.
 
+import ./counters { Counters }
 import ./units { Ticks }
 
 // A process's stay on one core. It may run `allowance` ticks from the counter's reading `since`.
@@ -38,10 +39,10 @@ pub fn Account.new() -> Account {
 }
 
 // Adds up the process's total. This is the global sum.
-pub fn Account.sum(self, counters: [Int]) -> Int {
+pub fn Account.sum(self, counters: Counters) -> Int {
   claim result == @total(counters)
 
-  @banked + @stays.sum(stay => counters[stay.core] - stay.since)
+  @banked + @stays.sum(stay => counters.at(stay.core) - stay.since)
 }
 
 // Returns the reading of its core's counter at which a stay first exceeds its allowance.
@@ -53,23 +54,24 @@ pub fn Account.runs_out_at(self, slot: Size) -> Int? {
 }
 
 // Starts a stay on a core, and returns its slot in `stays`.
-pub fn Account.join(edit self, core: Int, counters: [Int]) -> Size {
+pub fn Account.join(edit self, core: Int, counters: Counters) -> Size {
   claim @total(counters) == (old self).total(counters) and @has_same_split(old self)
   claim result == old @stays.size and @stays.size == result + 1 and @stays[result].core == core
+  claim @stays[..result] == old @stays and @stays[result].spent(counters) == 0
 
   allowance = draw(edit @reserve, @share)
-  @stays.push(Stay { core, since: counters[core], allowance })
+  @stays.push(Stay { core, since: counters.at(core), allowance })
   @stays.size - 1
 }
 
 // Ends a stay, banks its ticks and returns the rest of its allowance to the reserve. The last stay
 // moves into its slot.
-pub fn Account.leave(edit self, slot: Size, counters: [Int]) {
+pub fn Account.leave(edit self, slot: Size, counters: Counters) {
   claim @total(counters) == (old self).total(counters) and @has_same_split(old self)
   claim @stays == (old @stays).swap_removed(slot)
 
   stay = @stays.swap_remove(slot)
-  spent = counters[stay.core] - stay.since
+  spent = counters.at(stay.core) - stay.since
   @banked += spent
   if @ceiling is none { return }
   if spent > stay.allowance {
@@ -80,8 +82,8 @@ pub fn Account.leave(edit self, slot: Size, counters: [Int]) {
 }
 
 // Renews a stay that has just run out, from the reserve. Returns false if a sum is needed instead.
-pub fn Account.refill(edit self, slot: Size, counters: [Int]) -> Bool {
-  require @runs_out_at(slot) == counters[@stays[slot].core]
+pub fn Account.refill(edit self, slot: Size, counters: Counters) -> Bool {
+  require @runs_out_at(slot) == counters.at(@stays[slot].core)
   claim result == (old @reserve > 0)
   claim @total(counters) == (old self).total(counters) and @has_same_split(old self)
 
@@ -90,12 +92,12 @@ pub fn Account.refill(edit self, slot: Size, counters: [Int]) -> Bool {
   @banked += stay.allowance + 1
   @reserve -= 1  // This pays for the tick that went past the allowance.
   allowance = draw(edit @reserve, @share)
-  @stays[slot] = Stay { core: stay.core, since: counters[stay.core], allowance }
+  @stays[slot] = Stay { core: stay.core, since: counters.at(stay.core), allowance }
   true
 }
 
 // Gives out new allowances, so that a core runs out no later than `tolerance` after the deadline.
-pub fn Account.split(edit self, counters: [Int], total: Int, deadline: Int?, tolerance: Ticks) {
+pub fn Account.split(edit self, counters: Counters, total: Int, deadline: Int?, tolerance: Ticks) {
   require if deadline is some(due) { due > total }
   claim @total(counters) == total and @stays.size == old @stays.size <= @width
   claim if deadline is some(due) {
@@ -115,7 +117,7 @@ pub fn Account.split(edit self, counters: [Int], total: Int, deadline: Int?, tol
   @banked = total
   @reserve = @budget - share * @stays.size
   for edit stay in @stays {
-    stay = Stay { core: stay.core, since: counters[stay.core], allowance: share }
+    stay = Stay { core: stay.core, since: counters.at(stay.core), allowance: share }
   }
 }
 
@@ -126,11 +128,9 @@ fn draw(edit reserve: Int, share: Int) -> Int {
 }
 
 // While no core has run out, the total hasn't passed the ceiling, so no alarm is late.
-pub proof fn no_alarm_is_missed(account: Account, counters: [Int]) {
+pub proof fn no_alarm_is_missed(account: Account, counters: Counters) {
   require every slot, stay in account.stays {
-    counters.get(stay.core) is some(counter)
-      and account.runs_out_at(slot) is some(reading)
-      and counter < reading
+    account.runs_out_at(slot) is some(runs_out) and counters.reading(stay.core) < runs_out
   }
 
   claim if account.ceiling is some(ceiling) { account.total(counters) <= ceiling }
@@ -138,7 +138,7 @@ pub proof fn no_alarm_is_missed(account: Account, counters: [Int]) {
 
 // When a refill asks for a sum, at most half of the last split's time is left, unless the process
 // is on more cores than any split has found it on.
-pub proof fn each_sum_halves_the_time_left(account: Account, counters: [Int]) {
+pub proof fn each_sum_halves_the_time_left(account: Account, counters: Counters) {
   require account.reserve == 0 and account.stays.size <= account.width
   require every stay in account.stays { stay.spent(counters) >= 0 }
   claim if account.ceiling is some(ceiling) {
@@ -146,7 +146,7 @@ pub proof fn each_sum_halves_the_time_left(account: Account, counters: [Int]) {
   }
 }
 
-pub spec fn Account.total(self, counters: [Int]) -> Int {
+pub spec fn Account.total(self, counters: Counters) -> Int {
   @banked + @stays.sum(stay => stay.spent(counters))
 }
 
@@ -154,4 +154,4 @@ spec fn Account.has_same_split(self, other: Account) -> Bool {
   @ceiling == other.ceiling and @budget == other.budget and @width == other.width
 }
 
-spec fn Stay.spent(self, counters: [Int]) -> Int { (counters.get(@core) else @since) - @since }
+spec fn Stay.spent(self, counters: Counters) -> Int { counters.reading(@core) - @since }
