@@ -40,6 +40,7 @@ test "the ids of what has exited don't find what takes its place" {
   kernel.exit_process(job)
   _ = kernel.start_job(1)
   expect kernel.sleep(threads[0]) fails :no_such_thread
+  expect kernel.wake(threads[0], 0) fails :no_such_thread
   expect kernel.used(:thread(threads[0])) fails :no_such_thread
   expect kernel.used(:process(job)) fails :no_such_process
   expect kernel.spawn_thread(job) fails :no_such_process
