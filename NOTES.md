@@ -15,3 +15,18 @@
 5. A job that its limit has stopped never uses another tick.
 6. Sums are rare: their number follows the logarithm of an alarm's amount, and not the ticks or the
    sleeps and wakes.
+
+## Other rules
+- Setting an alarm or a limit checks its target, so it can fire others that are due.
+- A process is checked when its last running thread sleeps or exits, if an alarm is due. That takes no sum.
+- `sums` counts the checks of a process that's on at least one core. It doesn't count calls of `used`.
+- A target's alarms fire by deadline, and then in the order they were set. On one tick, a thread's
+  alarms fire before its process's, and in `run` the cores tick in the order of their numbers.
+- A firing is still delivered after its alarm is canceled or its target exits. An alarm that's due but
+  still within its tolerance can be canceled, and then doesn't fire.
+- A process outlives its threads, until `exit_process`. Putting a sleeping thread to sleep does nothing.
+- Amounts and periods are from 1 to `max_ticks` (2^61), and runs and tolerances from 0. Others panic, so
+  test a number from outside with `Amount.of` or `Ticks.of`.
+- Each core can count `max_ticks / cores` ticks, busy or idle, so that no total overflows. A run that
+  asks for more is refused with `counter_full`, even if a firing would have ended it sooner.
+- An id only means something to the kernel that made it.
