@@ -3,16 +3,21 @@ import cpualarm { Kernel, ProcessId, ThreadId }
 import random
 
 fn main() {
-  for cores in [4, 64, 1024] {
+  for cores in [4, 64, 1024, 16_384] {
     Console.print("{cores} cores")
     time_summing_every_tick(cores)
     time_single_ticks(cores)
     time_switches(cores)
     time_separate_jobs(cores)
+    time_runs_until_firing(cores)
+    time_single_rounds(cores)
+    time_thread_limits(cores)
   }
 
   Console.print("1,000,000 alarms on one process")
   time_many_alarms(1_000_000)
+  Console.print("1 core")
+  time_tiny_kernels(1_000_000)
 }
 
 fn time_summing_every_tick(cores: Int) {
@@ -56,13 +61,8 @@ fn time_switches(cores: Int) {
   report("sleeps and wakes", switches, start, costs(kernel))
 }
 
-// Each core has its own job and period, so hardly any two interrupts fall in the same tick.
 fn time_separate_jobs(cores: Int) {
-  var kernel = Kernel.new(cores, tolerance: 10_000), rng = random.new(1), firings = 0
-  for core in 0..cores {
-    start_job(edit kernel, core, 1, period: 1_000_000 + rng.below(1_000_000))
-  }
-
+  var kernel = kernel_of_separate_jobs(cores), firings = 0
   start = Clock.monotonic()
   while firings < 500_000 {
     kernel.run(1_000_000)
@@ -70,6 +70,53 @@ fn time_separate_jobs(cores: Int) {
   }
 
   report("firings of separate jobs", firings, start, costs(kernel))
+}
+
+fn time_runs_until_firing(cores: Int) {
+  var kernel = kernel_of_separate_jobs(cores), firings = 0
+  start = Clock.monotonic()
+  while firings < 500_000 {
+    _ = kernel.run_until_firing(1 << 30)
+    firings += kernel.take_firings().size
+  }
+
+  report("runs until a firing", firings, start, costs(kernel))
+}
+
+fn time_single_rounds(cores: Int) {
+  rounds = 20_000_000
+  var kernel = kernel_of_separate_jobs(cores)
+  start = Clock.monotonic()
+  for _ in 0..rounds { kernel.run(1) }
+  report("runs of one tick", rounds, start, costs(kernel))
+}
+
+// One job fills the machine, and limits stop its threads one by one during a single run.
+fn time_thread_limits(cores: Int) {
+  var kernel = Kernel.new(cores, tolerance: 10_000), rng = random.new(1), stops = 0
+  start = Clock.monotonic()
+  while stops < 100_000 {
+    threads = start_job(edit kernel, 0, cores, period: 100_000 * cores)
+    for thread in threads { kernel.set_limit(:thread(thread), 1 + rng.below(1_000_000)) }
+    kernel.run(1_000_000)
+    _ = kernel.take_firings()
+    stops += cores
+  }
+
+  report("threads stopped", stops, start, costs(kernel))
+}
+
+fn time_tiny_kernels(count: Int) {
+  var firings = 0
+  start = Clock.monotonic()
+  for _ in 0..count {
+    var kernel = Kernel.new(cores: 1)
+    start_job(edit kernel, 0, 1, period: 10)
+    kernel.run(25)
+    firings += kernel.take_firings().size
+  }
+
+  report("new kernels with one job", count, start, "{firings} firings")
 }
 
 fn time_many_alarms(count: Int) {
@@ -83,6 +130,16 @@ fn time_many_alarms(count: Int) {
 
   kernel.run(1 << 40)
   report("alarms set and fired", kernel.take_firings().size, start, costs(kernel))
+}
+
+// Each core has its own job and period, so hardly any two interrupts fall in the same tick.
+fn kernel_of_separate_jobs(cores: Int) -> Kernel {
+  var kernel = Kernel.new(cores, tolerance: 10_000), rng = random.new(1)
+  for core in 0..cores {
+    start_job(edit kernel, core, 1, period: 1_000_000 + rng.below(1_000_000))
+  }
+
+  kernel
 }
 
 fn start_job(
