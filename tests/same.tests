@@ -1,0 +1,186 @@
+// Makes the same random calls on the package's kernel and on the plain one, and compares every
+// answer, including the ids, the order of the firings, and the counts of sums and refills.
+
+import cpualarm { AlarmId, Kernel, ProcessId, Target, ThreadId, max_ticks }
+import idmap { Id }
+import random { Rng }
+import ./plain/kernel as plain
+
+// The size of a schedule. Runs and amounts are up to about `scale` ticks long.
+type Shape { cores: Int, jobs: Int, scale: Int }
+
+type Pair {
+  fast: Kernel,
+  plain: plain.Kernel,
+  shape: Shape,
+  rng: Rng,
+  processes: List<ProcessId> = [],
+  threads: List<ThreadId> = [],  // Some of these threads have exited, and some alarms have ended.
+  alarms: List<AlarmId> = [],
+}
+
+test "on a few cores, where many things happen on one tick" (seed: u32) {
+  var rng = random.new(seed)
+  shape = Shape { cores: rng.between(1, 9), jobs: rng.between(1, 4), scale: rng.between(2, 200) }
+  compare(shape, rng, steps: 400)
+}
+
+test "on many cores, with wide jobs or many narrow ones" (seed: u32) {
+  var rng = random.new(seed)
+  jobs = 1 << rng.below(9)
+  compare(Shape { cores: rng.between(10, 300), jobs, scale: rng.between(2, 5000) }, rng, steps: 60)
+}
+
+test "with times so long that the counters fill up" (seed: u32) {
+  var rng = random.new(seed)
+  cores = rng.between(1, 9)
+  compare(Shape { cores, jobs: rng.between(1, 3), scale: max_ticks / cores / 8 }, rng, steps: 200)
+}
+
+fn compare(shape: Shape, take rng: Rng, steps: Int) {
+  tolerance =
+    [0, rng.below(4), rng.below(shape.scale), rng.below(shape.scale), max_ticks][rng.below(5)]
+  var pair = Pair {
+    fast: Kernel.new(shape.cores, tolerance),
+    plain: plain.Kernel.new(shape.cores, tolerance),
+    shape,
+    rng,
+  }
+
+  for _ in 0..shape.jobs { pair.processes.push(pair.spawn_process()) }
+  pair.fill_idle_cores()
+  for _ in 0..steps {
+    pair.step()
+    expect (pair.fast.sums, pair.fast.refills) == (pair.plain.sums, pair.plain.refills)
+    if pair.rng.below(4) != 0 { pair.take_firings() }
+  }
+
+  for process in copy pair.processes { pair.exit_process(process) }
+  pair.take_firings()
+}
+
+fn Pair.step(edit self) {
+  job = @rng.below(@processes.size)
+  core = @rng.between(-1, @shape.cores)
+  thread = @any_thread()
+  target: Target = if @rng.below(2) == 0 { :thread(thread) } else { :process(@processes[job]) }
+  ticks = if @rng.below(4) == 0 { @rng.below(4) } else { @rng.below(@shape.scale) }
+  match @rng.below(100) {
+    0..=14 => expect refusal(() => @fast.run(ticks)) == refusal(() => @plain.run(ticks))
+    15..=29 => expect answer(() => @fast.run_until_firing(ticks))
+      == answer(() => @plain.run_until_firing(ticks))
+    30..=39 => expect refusal(() => @fast.run_core(core, ticks))
+      == refusal(() => @plain.run_core(core, ticks))
+    40..=54 => @wake(@threads[@rng.below(@threads.size)], core)
+    55..=64 =>
+      expect refusal(() => @fast.sleep(thread)) == refusal(() => @plain.sleep(twin(thread)))
+    65..=76 => @set_alarm(target)
+    77..=82 => @cancel()
+    83..=85 =>
+      expect answer(() => @fast.check(target)) == answer(() => @plain.check(twin_target(target)))
+    86..=89 => expect answer(() => @fast.exit_thread(thread))
+      == answer(() => @plain.exit_thread(twin(thread)))
+    90..=95 => @fill_idle_cores()
+    else => {
+      @exit_process(@processes[job])
+      @processes[job] = @spawn_process()
+    }
+  }
+
+  expect answer(() => @fast.used(target)) == answer(() => @plain.used(twin_target(target)))
+}
+
+fn Pair.any_thread(edit self) -> ThreadId {
+  @fast.thread_on(@rng.below(@shape.cores)) else @threads[@rng.below(@threads.size)]
+}
+
+fn Pair.spawn_process(edit self) -> ProcessId {
+  process = @fast.spawn_process()
+  expect @plain.spawn_process().number() == process.number()
+  for _ in 0..@rng.below(4) { @set_alarm(:process(process)) }
+  process
+}
+
+fn Pair.exit_process(edit self, process: ProcessId) {
+  expect @fast.exit_process(process) == @plain.exit_process(twin(process))
+}
+
+fn Pair.fill_idle_cores(edit self) {
+  for core in 0..@shape.cores {
+    expect @fast.thread_on(core)?.number() == @plain.thread_on(core)?.number()
+    if @fast.thread_on(core) is not none { continue }
+    process = @processes[@rng.below(@processes.size)]
+    thread = @fast.spawn_thread(process)
+    expect @plain.spawn_thread(twin(process)).number() == thread.number()
+    @threads.push(thread)
+    if @rng.below(4) == 0 { @set_alarm(:thread(thread)) }
+    @wake(thread, core)
+  }
+}
+
+fn Pair.wake(edit self, thread: ThreadId, core: Int) {
+  expect refusal(() => @fast.wake(thread, core)) == refusal(() => @plain.wake(twin(thread), core))
+}
+
+fn Pair.set_alarm(edit self, target: Target) {
+  width = if target is :thread(_) { 1 } else { @shape.cores.ceil_div(@shape.jobs) }
+  longest = @shape.scale * width
+  var alarm: AlarmId? = none
+  if @rng.below(5) == 0 {
+    after = @rng.between(1, 8 * longest)
+    alarm = @fast.set_limit(target, after) catch _ { none }
+    expect alarm?.number()
+      == (@plain.set_limit(twin_target(target), after).number() catch _ { none })
+  } else {
+    // The plain kernel's time follows the number of periods, so a run only has a few dozen.
+    after = @rng.between(1, longest)
+    period: Int? = if @rng.below(3) == 0 {
+      none
+    } else {
+      1 + longest / @rng.between(1, 1 << @rng.below(6))
+    }
+
+    alarm = @fast.set_alarm(target, after, period) catch _ { none }
+    expect alarm?.number()
+      == (@plain.set_alarm(twin_target(target), after, period).number() catch _ { none })
+  }
+
+  if alarm is some(id) { @alarms.push(id) }
+}
+
+fn Pair.cancel(edit self) {
+  alarm = @rng.choice(@alarms.last_items(4 * @shape.jobs)) else return
+  expect @fast.cancel(alarm) == @plain.cancel(twin(alarm))
+}
+
+fn Pair.take_firings(edit self) {
+  expect @plain.take_firings() == @fast.take_firings().map(firing => plain.Firing {
+    alarm: twin(firing.alarm),
+    target: twin_target(firing.target),
+    action: if firing.action is :stop { :stop } else { :notify },
+    due: firing.due,
+    used: firing.used,
+    overruns: firing.overruns,
+  })
+}
+
+// Returns the plain kernel's id for the same thing.
+fn twin<Fast, Plain>(id: Id<Fast>) -> Id<Plain> { Id.from_number(id.number()) }
+
+fn twin_target(target: Target) -> plain.Target {
+  match target {
+    :thread(id) => :thread(twin(id))
+    :process(id) => :process(twin(id))
+  }
+}
+
+// Each kernel has its own type of refusal, so they're compared as text.
+fn answer(call: fn() -> Int fails cpualarm.Refusal | plain.Refusal) -> Text {
+  number = call() catch reason { return "{reason}" }
+  "{number}"
+}
+
+fn refusal(call: fn() fails cpualarm.Refusal | plain.Refusal) -> Text? {
+  call() catch reason { return "{reason}" }
+  none
+}
