@@ -203,10 +203,10 @@ pub fn Kernel.set_limit(edit self, target: Target, after: Amount) -> ignorable A
 // Cancels an alarm, or returns false if it's no longer set. A firing that it has made is kept.
 pub fn Kernel.cancel(edit self, alarm: AlarmId) -> ignorable Bool {
   // The interrupts are left as they are. One may now come too soon, and will find nothing due.
-  target = @alarms.target_of(alarm) else return false
+  (slot, target) = @alarms.find(alarm) else return false
   match target {
-    :thread(thread) => @alarms.remove(edit @threads.at(thread).queue, alarm)
-    :process(process) => @alarms.remove(edit @processes.at(process).queue, alarm)
+    :thread(thread) => @alarms.remove(edit @threads.at(thread).queue, slot)
+    :process(process) => @alarms.remove(edit @processes.at(process).queue, slot)
   }
 
   true
@@ -285,7 +285,7 @@ fn Kernel.put_to_sleep(edit self, core: Int) {
 
   // An alarm that's due mustn't wait for a process that may never run again.
   process = @processes.at(id)
-  if process.account.stays.is_empty() and process.queue.has_due(process.account.banked) {
+  if process.account.stays.is_empty() and @alarms.has_due(process.queue, process.account.banked) {
     @check_process(id)
   }
 }
@@ -333,14 +333,14 @@ fn Kernel.fire_due(edit self, target: Target) -> Int {
     :thread(id) => {
       used = @thread_time(id)
       edit thread = @threads.at(id)
-      if @alarms.fire_due(edit thread.queue, used) { thread.is_stopped = true }
+      if @alarms.fire_due(edit thread.queue, target, used) { thread.is_stopped = true }
       used
     }
     :process(id) => {
       edit process = @processes.at(id)
       if not process.account.stays.is_empty() { @sums += 1 }
       used = process.account.sum(@counters)
-      if @alarms.fire_due(edit process.queue, used) { process.is_stopped = true }
+      if @alarms.fire_due(edit process.queue, target, used) { process.is_stopped = true }
       used
     }
   }
@@ -362,7 +362,9 @@ fn Kernel.plan_thread(edit self, id: ThreadId) {
 
 fn Kernel.plan_process(edit self, id: ProcessId, used: Int) {
   edit process = @processes.at(id)
-  process.account.split(@counters, used, process.queue.next_deadline(), @tolerance)
+  next = @alarms.next_deadline(process.queue)
+  deadline: Int? = if next == units.no_deadline { none } else { next }
+  process.account.split(@counters, used, deadline, @tolerance)
   (running, is_stopped) = (process.account.stays.size, process.is_stopped)
   for slot in reverse 0..running {
     core = @processes.at(id).account.stays[slot].core
@@ -373,7 +375,7 @@ fn Kernel.plan_process(edit self, id: ProcessId, used: Int) {
 fn Kernel.set_interrupt(edit self, core: Int) {
   occupant = @occupant(core)
   thread = @threads.at(occupant.thread)
-  thread_due = thread.queue.next_deadline().map(due => occupant.since + due - thread.banked)
+  thread_due = occupant.since + @alarms.next_deadline(thread.queue) - thread.banked
   runs_out = @processes.at(occupant.process).account.runs_out_at(occupant.slot)
-  @counters.set_interrupt(core, min(thread_due else no_interrupt, runs_out else no_interrupt))
+  @counters.set_interrupt(core, min(thread_due, runs_out else no_interrupt))
 }

@@ -1,47 +1,52 @@
 // When one alarm expires, in terms of the time that its thread or process has used.
 
-import ./units { Amount }
+import ./units { Amount, Deadline, Ticks, no_deadline }
 
 pub type Schedule {
-  pub readonly first: Int,
-  pub readonly period: Amount?,  // A one-shot alarm has none.
-  pub readonly reported: Int,    // Its firings plus its overruns, so far.
-} where reported >= 0
-
-pub fn Schedule.new(used: Int, after: Amount, period: Amount?) -> Schedule {
-  claim result.first == used + after and result.period == period and result.reported == 0
-
-  Schedule { first: used + after, period, reported: 0 }
+  pub readonly deadline: Deadline,  // The first expiry that hasn't been reported.
+  pub readonly period: Ticks,       // This is 0 for a one-shot alarm.
 }
 
-// Returns the time of the next expiry, or none if a one-shot alarm has fired.
-pub fn Schedule.deadline(self) -> Int? {
-  // The deadline has been reached exactly when there's an expiry to report.
-  claim every used: Int {
-    (result is some(deadline) and deadline <= used) == (@expiries(used) > @reported)
-  }
+pub fn Schedule.new(used: Ticks, after: Amount, period: Amount?) -> Schedule {
+  tested claim result.deadline == used + after and result.period == (period else 0)
 
-  if @reported == 0 { return @first }
-  @first + @reported * (try @period)
+  Schedule { deadline: used + after, period: period else 0 }
+}
+
+pub fn Schedule.empty() -> Schedule { Schedule { deadline: no_deadline, period: 0 } }
+
+pub fn Schedule.is_due(self, used: Int) -> Bool {
+  tested claim result == (@expiries(used) > 0)
+
+  @deadline <= used
 }
 
 // Returns how many expiries haven't been reported yet, and counts them as reported.
-pub fn Schedule.catch_up(edit self, used: Int) -> Int {
-  require @deadline() is some(deadline) and deadline <= used
-  claim result >= 1 and old @reported + result == @expiries(used)
-  claim self == Schedule { ..old self, reported: old @reported + result }
+pub inline fn Schedule.catch_up(edit self, used: Ticks) -> Int {
+  require @is_due(used)
+  tested claim result >= 1 and result == (old self).expiries(used)
 
-  // It isn't early, it won't fire again for the same time, and it doesn't skip a period.
-  claim used >= @first
-  claim if @deadline() is some(next) { @period is some(period) and used < next <= used + period }
+  // It isn't early, it won't fire again for the same time, and it doesn't skip a period or drift.
+  tested claim old @deadline <= used < @deadline and @period == old @period
+  tested claim if @period == 0 {
+    @deadline == no_deadline
+  } else {
+    @deadline <= used + @period and @deadline == old @deadline + result * @period
+  }
 
-  expired = if @period is some(period) { 1 + (used - @first) / period } else { 1 }
-  expired - replace(edit @reported, expired)
+  if @period == 0 {
+    @deadline = no_deadline
+    return 1
+  }
+
+  late = used - @deadline
+  expired = if late < @period { 1 } else { 1 + late / @period }
+  @deadline += expired * @period
+  expired
 }
 
-// How many times the alarm should have expired, once this much time has been used.
+// How many expiries there are to report, once this much time has been used.
 pub spec fn Schedule.expiries(self, used: Int) -> Int {
-  if used < @first { return 0 }
-  period = @period else return 1
-  (used - @first + period) / period
+  if used < @deadline { return 0 }
+  if @period == 0 { 1 } else { (used - @deadline + @period) / @period }
 }

@@ -7,3 +7,8 @@ pub type Ticks = Int where 0 <= it <= max_ticks
 
 // The time that an alarm waits for, which can't be nothing.
 pub type Amount = Int where 1 <= it <= max_ticks
+
+// This is later than any total plus any amount, so it stands for an alarm that will never be due.
+pub const no_deadline = 2 * max_ticks + 1
+
+pub type Deadline = Int where 1 <= it <= no_deadline
