@@ -4,11 +4,12 @@
 
 pub module
 
-import idmap { Groups, Id, IdMap }
+import idmap { Id }
 import ./src/account { Account }
-import ./src/alarms { Alarms, Queue }
+import ./src/alarms { Alarms, Owner, Queue }
 import ./src/counters { Counters, no_interrupt }
 import ./src/schedule { Schedule }
+import ./src/slab { Slab, Slot, Tagged, no_slot }
 import ./src/units
 
 pub const max_ticks = units.max_ticks
@@ -66,24 +67,45 @@ pub type Alarm = alarms.Alarm
 
 pub type Process {
   account: Account = Account.new(),
+  first_core: Int = 0,  // Any core in its ring, if it's running.
+  last_thread: Slot = no_slot,
   queue: Queue = Queue.new(),
+  tag: u32 = 0,
   is_stopped: Bool = false,
 }
 
 pub type Thread {
-  process: ProcessId,
-  core: Int? = none,
-  banked: Int = 0,  // The ticks that it used before it came onto its core.
+  // The time that it has used. While it's running, this is its core, which keeps the time.
+  used_or_core: Int = 0,
+  process: Slot,
+  previous: Slot = no_slot,  // Its neighbors in its process's list of threads.
+  next: Slot = no_slot,
   queue: Queue = Queue.new(),
-  is_stopped: Bool = false,
+  tag: u32 = 0,
+  state: ThreadState = :asleep,
 }
 
-// The thread that's on a core.
-type Occupant {
-  thread: ThreadId,
-  process: ProcessId,
-  since: Int,  // The core's counter when the thread came on.
-  slot: Size,  // Where the process's account keeps this stay.
+type ThreadState = asleep | running | stopped
+
+pub Process is Tagged {
+  fn get_tag(self) -> u32 { @tag }
+  fn set_tag(edit self, tag: u32) { @tag = tag }
+}
+
+pub Thread is Tagged {
+  fn get_tag(self) -> u32 { @tag }
+  fn set_tag(edit self, tag: u32) { @tag = tag }
+}
+
+// What's running on a core. If `thread` is `no_slot`, the core is idle, and the rest is stale.
+type Core {
+  thread: Slot = no_slot,
+  process: Slot = no_slot,
+  thread_offset: Int = 0,  // The thread's time, less the core's reading.
+  alarm_at: Int = 0,       // The reading at which the thread's next alarm is due.
+  runs_out: Int = 0,       // The first reading that's over the process's allowance.
+  previous: Int = 0,       // Its neighbors in the ring of cores that the process is on.
+  next: Int = 0,
 }
 
 pub type Kernel {
@@ -97,62 +119,71 @@ pub type Kernel {
   pub readonly refills: Int = 0,
 
   counters: Counters,
-  occupants: List<Occupant?>,
-  processes: IdMap<Process> = IdMap.new(),
-  threads: IdMap<Thread> = IdMap.new(),
-  members: Groups<Process, Thread> = Groups.new(),
+  cores: List<Core>,
+  processes: Slab<Process> = Slab<Process>.new(Process {}),
+  threads: Slab<Thread> = Slab<Thread>.new(Thread { process: no_slot }),
   alarms: Alarms = Alarms.new(),
 }
 
 // Makes a kernel whose cores are idle. They're numbered from 0.
 pub fn Kernel.new(cores: CoreCount, tolerance: Ticks = 0) -> Kernel {
-  Kernel { tolerance, counters: Counters.new(cores), occupants: List.filled(cores, none) }
+  Kernel { tolerance, counters: Counters.new(cores), cores: List.filled(cores, Core {}) }
 }
 
 // Makes a process with no threads. It lasts until `exit_process`, even if its threads all exit.
-pub fn Kernel.spawn_process(edit self) -> ProcessId { @processes.add(Process {}) }
+pub fn Kernel.spawn_process(edit self) -> ProcessId {
+  slot = @processes.add(Process {})
+  @processes.id_at(slot)
+}
 
 // Makes a thread that's asleep.
 pub fn Kernel.spawn_thread(edit self, process: ProcessId) -> ThreadId fails Refusal {
-  if not @processes.has(process) { fail :no_such_process }
-  thread = @threads.add(Thread { process })
-  @members.put(process, thread)
-  thread
+  owner = @find_process(process)
+  slot = @threads.add(Thread { process: owner })
+  @link_threads(@processes.at(owner).last_thread, slot)
+  @processes.at(owner).last_thread = slot
+  @threads.id_at(slot)
 }
 
 // Puts a sleeping thread on an idle core.
 pub fn Kernel.wake(edit self, thread: ThreadId, core: Int) fails Refusal {
-  sleeper = @threads.get(thread) else fail :no_such_thread
-  if sleeper.is_stopped or @processes.at(sleeper.process).is_stopped { fail :stopped }
-  if sleeper.core is not none { fail :already_running }
-  if @thread_on(core) is not none { fail :core_busy }
-  @occupy(core, thread)
+  slot = @find_thread(thread)
+  sleeper = @threads.at(slot)
+  if sleeper.state is :stopped or @processes.at(sleeper.process).is_stopped { fail :stopped }
+  if sleeper.state is :running { fail :already_running }
+  if not 0 <= core < @cores.size { fail :no_such_core }
+  if @cores[core].thread != no_slot { fail :core_busy }
+  @occupy(core, slot)
 }
 
 // Takes a thread off its core, if it's on one.
 pub fn Kernel.sleep(edit self, thread: ThreadId) fails Refusal {
-  runner = @threads.get(thread) else fail :no_such_thread
-  if runner.core is some(core) { @put_to_sleep(core) }
+  runner = @threads.at(@find_thread(thread))
+  if runner.state is :running { @put_to_sleep(runner.used_or_core) }
 }
 
 // Ends a thread and its alarms, and returns the time that it used. That time stays in its process's
 // total.
 pub fn Kernel.exit_thread(edit self, thread: ThreadId) -> ignorable Int fails Refusal {
   @sleep(thread)
-  used = @threads.at(thread).banked
-  @alarms.remove_all(edit @threads.at(thread).queue)
-  _ = @members.remove_member(thread)
-  _ = @threads.remove(thread)
+  slot = @find_thread(thread)
+  used = @thread_time(slot)
+  @alarms.remove_all(edit @threads.at(slot).queue)
+  @unlink_thread(slot)
+  @threads.remove(slot)
   used
 }
 
 // Ends a process with all its threads and alarms, and returns its final total.
 pub fn Kernel.exit_process(edit self, process: ProcessId) -> ignorable Int fails Refusal {
-  if not @processes.has(process) { fail :no_such_process }
-  while @members.members_of(process).last() is some(thread) { @exit_thread(thread) }
-  used = @processes.at(process).account.banked
-  @alarms.remove_all(edit @processes.at(process).queue)
-  _ = @processes.remove(process)
+  slot = @find_process(process)
+  while @processes.at(slot).last_thread != no_slot {
+    @exit_thread(@threads.id_at(@processes.at(slot).last_thread))
+  }
+
+  used = @process_time(slot)
+  @alarms.remove_all(edit @processes.at(slot).queue)
+  @processes.remove(slot)
   used
 }
 
@@ -203,8 +234,8 @@ pub fn Kernel.set_limit(edit self, target: Target, after: Amount) -> ignorable A
 // Cancels an alarm, or returns false if it's no longer set. A firing that it has made is kept.
 pub fn Kernel.cancel(edit self, alarm: AlarmId) -> ignorable Bool {
   // The interrupts are left as they are. One may now come too soon, and will find nothing due.
-  (slot, target) = @alarms.find(alarm) else return false
-  match target {
+  slot = @alarms.find(alarm) else return false
+  match @alarms.owner_of(slot) {
     :thread(thread) => @alarms.remove(edit @threads.at(thread).queue, slot)
     :process(process) => @alarms.remove(edit @processes.at(process).queue, slot)
   }
@@ -214,10 +245,10 @@ pub fn Kernel.cancel(edit self, alarm: AlarmId) -> ignorable Bool {
 
 // Fires all of a target's alarms that are due, and returns exactly how much time it has used.
 pub fn Kernel.check(edit self, target: Target) -> ignorable Int fails Refusal {
-  @refuse_if_missing(target)
-  used = @fire_due(target)
-  @plan(target, used)
-  used
+  match target {
+    :thread(_) => @used(target)  // A thread's alarms fire on their exact tick, so none is due.
+    :process(process) => @check_process(@find_process(process))
+  }
 }
 
 // Returns the firings since the last call, oldest first. While a firing waits here, its alarm's
@@ -227,155 +258,226 @@ pub fn Kernel.take_firings(edit self) -> List<Firing> { @alarms.take_firings() }
 // Returns exactly how much time a thread or a process has used. Unlike a check, this fires nothing
 // and isn't counted in `sums`.
 pub fn Kernel.used(self, target: Target) -> Int fails Refusal {
-  @refuse_if_missing(target)
   match target {
-    :thread(thread) => @thread_time(thread)
-    :process(process) => @processes.at(process).account.sum(@counters)
+    :thread(thread) => @thread_time(@find_thread(thread))
+    :process(process) => @process_time(@find_process(process))
   }
 }
 
 // Returns the thread that's running on a core, or none if the core is idle.
 pub fn Kernel.thread_on(self, core: Int) -> ThreadId? fails Refusal {
-  if not 0 <= core < @occupants.size { fail :no_such_core }
-  @occupants[core]?.thread
+  if not 0 <= core < @cores.size { fail :no_such_core }
+  if @cores[core].thread == no_slot { none } else { @threads.id_at(@cores[core].thread) }
 }
 
-fn Kernel.refuse_if_missing(self, target: Target) fails Refusal {
+inline fn Kernel.find_thread(self, id: ThreadId) -> Slot fails Refusal {
+  @threads.find(id) else fail :no_such_thread
+}
+
+inline fn Kernel.find_process(self, id: ProcessId) -> Slot fails Refusal {
+  @processes.find(id) else fail :no_such_process
+}
+
+fn Kernel.link_threads(edit self, previous: Slot, next: Slot) {
+  @threads.at(previous).next = next
+  @threads.at(next).previous = previous
+}
+
+// Takes a thread out of its process's list. The last thread moves into the gap.
+fn Kernel.unlink_thread(edit self, slot: Slot) {
+  edit process = @processes.at(@threads.at(slot).process)
+  last = process.last_thread
+  process.last_thread = @threads.at(last).previous
+  if last == slot { return }
+  if process.last_thread == slot {
+    process.last_thread = last
+  } else {
+    @link_threads(last, @threads.at(slot).next)
+  }
+
+  @link_threads(@threads.at(slot).previous, last)
+}
+
+inline fn Kernel.arm(
+  edit self,
+  target: Target,
+  action: Action,
+  after: Amount,
+  period: Amount?,
+) -> AlarmId fails Refusal {
   match target {
-    :thread(thread) => if not @threads.has(thread) { fail :no_such_thread }
-    :process(process) => if not @processes.has(process) { fail :no_such_process }
+    :thread(id) => @arm_thread(@find_thread(id), action, after, period)
+    :process(id) => @arm_process(@find_process(id), action, after, period)
   }
 }
 
-fn Kernel.arm(edit self, target: Target, action: Action, after: Amount, period: Amount?) -> AlarmId
-    fails Refusal {
-  @refuse_if_missing(target)
-  used = @fire_due(target)
-  schedule = Schedule.new(used, after, period)
-  alarm = match target {
-    :thread(thread) => @alarms.add(edit @threads.at(thread).queue, target, action, schedule)
-    :process(process) => @alarms.add(edit @processes.at(process).queue, target, action, schedule)
+inline fn Kernel.arm_thread(
+  edit self,
+  slot: Slot,
+  action: Action,
+  after: Amount,
+  period: Amount?,
+) -> AlarmId {
+  schedule = Schedule.new(@thread_time(slot), after, period)
+  edit thread = @threads.at(slot)
+  alarm = @alarms.add(edit thread.queue, :thread(slot), action, schedule)
+  if thread.state is :running {
+    core = thread.used_or_core
+    @cores[core].alarm_at = @alarms.next_deadline(thread.queue) - @cores[core].thread_offset
+    @set_interrupt(core)
   }
 
-  @plan(target, used)
   alarm
 }
 
-fn Kernel.occupant(self, core: Int) -> edit Occupant {
-  @occupants[core] else panic("a core that a thread or a stay names has an occupant")
+fn Kernel.arm_process(
+  edit self,
+  slot: Slot,
+  action: Action,
+  after: Amount,
+  period: Amount?,
+) -> AlarmId {
+  used = @process_time(slot)
+  @fire_process_alarms(slot, used)
+  schedule = Schedule.new(used, after, period)
+  alarm = @alarms.add(edit @processes.at(slot).queue, :process(slot), action, schedule)
+  @plan_process(slot, used)
+  alarm
 }
 
-fn Kernel.thread_time(self, id: ThreadId) -> Int {
-  thread = @threads.at(id)
-  core = thread.core else return thread.banked
-  thread.banked + @counters.at(core) - @occupant(core).since
+inline fn Kernel.thread_time(self, slot: Slot) -> Ticks {
+  thread = @threads.at(slot)
+  if thread.state is not :running { return thread.used_or_core }
+  @cores[thread.used_or_core].thread_offset + @counters.at(thread.used_or_core)
 }
 
-fn Kernel.occupy(edit self, core: Int, thread: ThreadId) {
-  process = @threads.at(thread).process
-  slot = @processes.at(process).account.join(core, @counters)
-  @threads.at(thread).core = core
-  @occupants[core] = Occupant { thread, process, since: @counters.at(core), slot }
+// Adds up a process's total. This is the global sum.
+fn Kernel.process_time(self, slot: Slot) -> Ticks {
+  process = @processes.at(slot)
+  var readings = 0, core = process.first_core
+  for _ in 0..process.account.running {
+    readings += @counters.at(core)
+    core = @cores[core].next
+  }
+
+  process.account.total(readings)
+}
+
+inline fn Kernel.occupy(edit self, core: Int, slot: Slot) {
+  reading = @counters.at(core)
+  edit thread = @threads.at(slot)
+  thread_offset = replace(edit thread.used_or_core, core) - reading
+  thread.state = :running
+
+  edit process = @processes.at(thread.process)
+  @cores[core] = Core {
+    thread: slot,
+    process: thread.process,
+    thread_offset,
+    alarm_at: @alarms.next_deadline(thread.queue) - thread_offset,
+    runs_out: process.account.join(reading),
+    previous: core,
+    next: core,
+  }
+
+  neighbor = replace(edit process.first_core, core)
+  if process.account.running > 1 {
+    @link_cores(core, @cores[neighbor].next)
+    @link_cores(neighbor, core)
+  }
+
   @set_interrupt(core)
 }
 
-fn Kernel.put_to_sleep(edit self, core: Int) {
-  id = @occupant(core).process
+inline fn Kernel.put_to_sleep(edit self, core: Int) {
+  slot = @cores[core].process
   @vacate(core)
 
-  // An alarm that's due mustn't wait for a process that may never run again.
-  process = @processes.at(id)
-  if process.account.stays.is_empty() and @alarms.has_due(process.queue, process.account.banked) {
-    @check_process(id)
+  // An alarm that's due mustn't wait for a process that may never run again. Then all of the time
+  // that's left is in the reserve, so a large one saves looking at the alarms.
+  process = @processes.at(slot)
+  if process.account.reserve < @tolerance and process.account.running == 0 {
+    if @alarms.has_due(process.queue, process.account.total(0)) { @check_process(slot) }
   }
 }
 
-fn Kernel.vacate(edit self, core: Int) {
-  leaver = @occupant(core)
-  @occupants[core] = none
+inline fn Kernel.vacate(edit self, core: Int) {
+  reading = @counters.at(core)
+  edit leaver = @cores[core]
+  edit thread = @threads.at(replace(edit leaver.thread, no_slot))
+  thread.used_or_core = leaver.thread_offset + reading
+  thread.state = :asleep
   @counters.set_interrupt(core, no_interrupt)
 
-  edit thread = @threads.at(leaver.thread)
-  thread.banked += @counters.at(core) - leaver.since
-  thread.core = none
+  edit process = @processes.at(leaver.process)
+  process.account.leave(reading, leaver.runs_out)
+  (previous, next) = (leaver.previous, leaver.next)
+  process.first_core = next
+  @link_cores(previous, next)
+}
 
-  edit account = @processes.at(leaver.process).account
-  account.leave(leaver.slot, @counters)
-  if account.stays.get(leaver.slot) is some(moved) { @occupant(moved.core).slot = leaver.slot }
+inline fn Kernel.link_cores(edit self, previous: Int, next: Int) {
+  @cores[previous].next = next
+  @cores[next].previous = previous
 }
 
 // Handles the tick that has just brought a core's counter to its interrupt.
 fn Kernel.interrupt(edit self, core: Int) {
-  occupant = @occupant(core)
-  _ = @fire_due(:thread(occupant.thread))
-
-  edit account = @processes.at(occupant.process).account
-  if account.runs_out_at(occupant.slot) == @counters.at(core) {
-    if account.refill(occupant.slot, @counters) {
-      @refills += 1
-    } else {
-      @check_process(occupant.process)
-    }
+  reading = @counters.at(core)
+  (thread, process) = (@cores[core].thread, @cores[core].process)
+  has_hit_limit = @cores[core].alarm_at == reading and @fire_thread_alarms(core)
+  if @cores[core].runs_out == reading {
+    @refills += @processes.at(process).account.refill(edit @cores[core].runs_out, reading)
+    if @cores[core].runs_out == reading { @check_process(process) }
   }
 
   // This comes last, since a stopped thread can only leave once its process has paid for the tick.
-  @plan_thread(occupant.thread)
-}
-
-fn Kernel.check_process(edit self, id: ProcessId) {
-  used = @fire_due(:process(id))
-  @plan_process(id, used)
-}
-
-// Fires the alarms that are due, and returns the target's time. A call of `plan` has to follow.
-fn Kernel.fire_due(edit self, target: Target) -> Int {
-  match target {
-    :thread(id) => {
-      used = @thread_time(id)
-      edit thread = @threads.at(id)
-      if @alarms.fire_due(edit thread.queue, target, used) { thread.is_stopped = true }
-      used
-    }
-    :process(id) => {
-      edit process = @processes.at(id)
-      if not process.account.stays.is_empty() { @sums += 1 }
-      used = process.account.sum(@counters)
-      if @alarms.fire_due(edit process.queue, target, used) { process.is_stopped = true }
-      used
-    }
+  if @cores[core].thread != no_slot {
+    if has_hit_limit { @put_to_sleep(core) } else { @set_interrupt(core) }
   }
+
+  if has_hit_limit { @threads.at(thread).state = :stopped }
 }
 
-// Arranges for the target's cores to interrupt in time for its next deadline, or takes it off them
+// Fires the alarms of a thread whose core has reached `alarm_at`. Returns true if one was a limit.
+fn Kernel.fire_thread_alarms(edit self, core: Int) -> Bool {
+  edit running = @cores[core]
+  target = Target.thread(@threads.id_at(running.thread))
+  edit queue = @threads.at(running.thread).queue
+  has_hit_limit = @alarms.fire_due(edit queue, target, running.thread_offset + running.alarm_at)
+  running.alarm_at = @alarms.next_deadline(queue) - running.thread_offset
+  has_hit_limit
+}
+
+fn Kernel.check_process(edit self, slot: Slot) -> ignorable Ticks {
+  used = @process_time(slot)
+  @fire_process_alarms(slot, used)
+  @plan_process(slot, used)
+  used
+}
+
+// Fires the alarms that a sum has found to be due. A new split has to follow.
+inline fn Kernel.fire_process_alarms(edit self, slot: Slot, used: Ticks) {
+  target = Target.process(@processes.id_at(slot))
+  edit process = @processes.at(slot)
+  if process.account.running > 0 { @sums += 1 }
+  if @alarms.fire_due(edit process.queue, target, used) { process.is_stopped = true }
+}
+
+// Arranges for a process's cores to interrupt in time for its next deadline, or takes it off them
 // if it has been stopped.
-fn Kernel.plan(edit self, target: Target, used: Int) {
-  match target {
-    :thread(thread) => @plan_thread(thread)
-    :process(process) => @plan_process(process, used)
-  }
-}
-
-fn Kernel.plan_thread(edit self, id: ThreadId) {
-  core = @threads.at(id).core else return
-  if @threads.at(id).is_stopped { @put_to_sleep(core) } else { @set_interrupt(core) }
-}
-
-fn Kernel.plan_process(edit self, id: ProcessId, used: Int) {
-  edit process = @processes.at(id)
-  next = @alarms.next_deadline(process.queue)
-  deadline: Int? = if next == units.no_deadline { none } else { next }
-  process.account.split(@counters, used, deadline, @tolerance)
-  (running, is_stopped) = (process.account.stays.size, process.is_stopped)
-  for slot in reverse 0..running {
-    core = @processes.at(id).account.stays[slot].core
+fn Kernel.plan_process(edit self, slot: Slot, used: Ticks) {
+  edit process = @processes.at(slot)
+  process.account.split(used, @alarms.next_deadline(process.queue), @tolerance)
+  (account, is_stopped) = (process.account, process.is_stopped)
+  var core = process.first_core
+  for _ in 0..account.running {
+    @cores[core].runs_out = account.runs_out_after_split(@counters.at(core))
     if is_stopped { @vacate(core) } else { @set_interrupt(core) }
+    core = @cores[core].next
   }
 }
 
-fn Kernel.set_interrupt(edit self, core: Int) {
-  occupant = @occupant(core)
-  thread = @threads.at(occupant.thread)
-  thread_due = occupant.since + @alarms.next_deadline(thread.queue) - thread.banked
-  runs_out = @processes.at(occupant.process).account.runs_out_at(occupant.slot)
-  @counters.set_interrupt(core, min(thread_due, runs_out else no_interrupt))
+inline fn Kernel.set_interrupt(edit self, core: Int) {
+  @counters.set_interrupt(core, min(@cores[core].alarm_at, @cores[core].runs_out))
 }

@@ -8,13 +8,18 @@ import ./units { Deadline, Ticks }
 
 pub type AlarmId = Id<Alarm>
 
+pub type Owner = thread(Slot) | process(Slot)
+
 pub type Alarm {
   schedule: Schedule,
   serial: Int = 0,        // Keeps alarms with the same deadline in the order they were set.
   last_firing: Int = -1,  // Its latest firing's position among all that the kernel has made.
-  owner: Target? = none,
-  action: Action = :notify,
   tag: u32 = 0,
+
+  // An Owner is kept as two fields, since that makes an alarm 8 bytes smaller.
+  owner: Slot = no_slot,
+  is_on_thread: Bool = false,
+  action: Action = :notify,
 
   // Its place in its queue. A first child's `previous` is its parent.
   child: Slot = no_slot,
@@ -53,19 +58,30 @@ pub inline fn Alarms.has_due(self, queue: Queue, used: Int) -> Bool {
 }
 
 // Returns none if the alarm is no longer set.
-pub inline fn Alarms.find(self, id: AlarmId) -> (Slot, Target)? {
-  slot = try @armed.find(id)
-  (slot, try @armed.at(slot).owner)
+pub inline fn Alarms.find(self, id: AlarmId) -> Slot? { @armed.find(id) }
+
+pub inline fn Alarms.owner_of(self, slot: Slot) -> Owner {
+  alarm = @armed.at(slot)
+  if alarm.is_on_thread { :thread(alarm.owner) } else { :process(alarm.owner) }
 }
 
 pub inline fn Alarms.add(
   edit self,
   edit queue: Queue,
-  owner: Target,
+  owner: Owner,
   action: Action,
   schedule: Schedule,
 ) -> AlarmId {
-  slot = @armed.add(Alarm { schedule, serial: @next_serial, owner, action })
+  slot = @armed.add(Alarm {
+    schedule,
+    serial: @next_serial,
+    owner: match owner {
+      :thread(at) | :process(at) => at
+    },
+    is_on_thread: owner is :thread(_),
+    action,
+  })
+
   @next_serial += 1
   queue.root = if queue.root == no_slot { slot } else { @meld(queue.root, slot) }
   @armed.id_at(slot)
