@@ -4,6 +4,8 @@
 
 pub module
 
+part src/checking, src/running, src/switching
+
 import idmap { Id }
 import ./src/account { Account }
 import ./src/alarms { Alarms, Owner, Queue }
@@ -276,208 +278,4 @@ inline fn Kernel.find_thread(self, id: ThreadId) -> Slot fails Refusal {
 
 inline fn Kernel.find_process(self, id: ProcessId) -> Slot fails Refusal {
   @processes.find(id) else fail :no_such_process
-}
-
-fn Kernel.link_threads(edit self, previous: Slot, next: Slot) {
-  @threads.at(previous).next = next
-  @threads.at(next).previous = previous
-}
-
-// Takes a thread out of its process's list. The last thread moves into the gap.
-fn Kernel.unlink_thread(edit self, slot: Slot) {
-  edit process = @processes.at(@threads.at(slot).process)
-  last = process.last_thread
-  process.last_thread = @threads.at(last).previous
-  if last == slot { return }
-  if process.last_thread == slot {
-    process.last_thread = last
-  } else {
-    @link_threads(last, @threads.at(slot).next)
-  }
-
-  @link_threads(@threads.at(slot).previous, last)
-}
-
-inline fn Kernel.arm(
-  edit self,
-  target: Target,
-  action: Action,
-  after: Amount,
-  period: Amount?,
-) -> AlarmId fails Refusal {
-  match target {
-    :thread(id) => @arm_thread(@find_thread(id), action, after, period)
-    :process(id) => @arm_process(@find_process(id), action, after, period)
-  }
-}
-
-inline fn Kernel.arm_thread(
-  edit self,
-  slot: Slot,
-  action: Action,
-  after: Amount,
-  period: Amount?,
-) -> AlarmId {
-  schedule = Schedule.new(@thread_time(slot), after, period)
-  edit thread = @threads.at(slot)
-  alarm = @alarms.add(edit thread.queue, :thread(slot), action, schedule)
-  if thread.state is :running {
-    core = thread.used_or_core
-    @cores[core].alarm_at = @alarms.next_deadline(thread.queue) - @cores[core].thread_offset
-    @set_interrupt(core)
-  }
-
-  alarm
-}
-
-fn Kernel.arm_process(
-  edit self,
-  slot: Slot,
-  action: Action,
-  after: Amount,
-  period: Amount?,
-) -> AlarmId {
-  used = @process_time(slot)
-  @fire_process_alarms(slot, used)
-  schedule = Schedule.new(used, after, period)
-  alarm = @alarms.add(edit @processes.at(slot).queue, :process(slot), action, schedule)
-  @plan_process(slot, used)
-  alarm
-}
-
-inline fn Kernel.thread_time(self, slot: Slot) -> Ticks {
-  thread = @threads.at(slot)
-  if thread.state is not :running { return thread.used_or_core }
-  @cores[thread.used_or_core].thread_offset + @counters.at(thread.used_or_core)
-}
-
-// Adds up a process's total. This is the global sum.
-fn Kernel.process_time(self, slot: Slot) -> Ticks {
-  process = @processes.at(slot)
-  var readings = 0, core = process.first_core
-  for _ in 0..process.account.running {
-    readings += @counters.at(core)
-    core = @cores[core].next
-  }
-
-  process.account.total(readings)
-}
-
-inline fn Kernel.occupy(edit self, core: Int, slot: Slot) {
-  reading = @counters.at(core)
-  edit thread = @threads.at(slot)
-  thread_offset = replace(edit thread.used_or_core, core) - reading
-  thread.state = :running
-
-  edit process = @processes.at(thread.process)
-  @cores[core] = Core {
-    thread: slot,
-    process: thread.process,
-    thread_offset,
-    alarm_at: @alarms.next_deadline(thread.queue) - thread_offset,
-    runs_out: process.account.join(reading),
-    previous: core,
-    next: core,
-  }
-
-  neighbor = replace(edit process.first_core, core)
-  if process.account.running > 1 {
-    @link_cores(core, @cores[neighbor].next)
-    @link_cores(neighbor, core)
-  }
-
-  @set_interrupt(core)
-}
-
-inline fn Kernel.put_to_sleep(edit self, core: Int) {
-  slot = @cores[core].process
-  @vacate(core)
-
-  // An alarm that's due mustn't wait for a process that may never run again. Then all of the time
-  // that's left is in the reserve, so a large one saves looking at the alarms.
-  process = @processes.at(slot)
-  if process.account.reserve < @tolerance and process.account.running == 0 {
-    if @alarms.has_due(process.queue, process.account.total(0)) { @check_process(slot) }
-  }
-}
-
-inline fn Kernel.vacate(edit self, core: Int) {
-  reading = @counters.at(core)
-  edit leaver = @cores[core]
-  edit thread = @threads.at(replace(edit leaver.thread, no_slot))
-  thread.used_or_core = leaver.thread_offset + reading
-  thread.state = :asleep
-  @counters.set_interrupt(core, no_interrupt)
-
-  edit process = @processes.at(leaver.process)
-  process.account.leave(reading, leaver.runs_out)
-  (previous, next) = (leaver.previous, leaver.next)
-  process.first_core = next
-  @link_cores(previous, next)
-}
-
-inline fn Kernel.link_cores(edit self, previous: Int, next: Int) {
-  @cores[previous].next = next
-  @cores[next].previous = previous
-}
-
-// Handles the tick that has just brought a core's counter to its interrupt.
-fn Kernel.interrupt(edit self, core: Int) {
-  reading = @counters.at(core)
-  (thread, process) = (@cores[core].thread, @cores[core].process)
-  has_hit_limit = @cores[core].alarm_at == reading and @fire_thread_alarms(core)
-  if @cores[core].runs_out == reading {
-    @refills += @processes.at(process).account.refill(edit @cores[core].runs_out, reading)
-    if @cores[core].runs_out == reading { @check_process(process) }
-  }
-
-  // This comes last, since a stopped thread can only leave once its process has paid for the tick.
-  if @cores[core].thread != no_slot {
-    if has_hit_limit { @put_to_sleep(core) } else { @set_interrupt(core) }
-  }
-
-  if has_hit_limit { @threads.at(thread).state = :stopped }
-}
-
-// Fires the alarms of a thread whose core has reached `alarm_at`. Returns true if one was a limit.
-fn Kernel.fire_thread_alarms(edit self, core: Int) -> Bool {
-  edit running = @cores[core]
-  target = Target.thread(@threads.id_at(running.thread))
-  edit queue = @threads.at(running.thread).queue
-  has_hit_limit = @alarms.fire_due(edit queue, target, running.thread_offset + running.alarm_at)
-  running.alarm_at = @alarms.next_deadline(queue) - running.thread_offset
-  has_hit_limit
-}
-
-fn Kernel.check_process(edit self, slot: Slot) -> ignorable Ticks {
-  used = @process_time(slot)
-  @fire_process_alarms(slot, used)
-  @plan_process(slot, used)
-  used
-}
-
-// Fires the alarms that a sum has found to be due. A new split has to follow.
-inline fn Kernel.fire_process_alarms(edit self, slot: Slot, used: Ticks) {
-  target = Target.process(@processes.id_at(slot))
-  edit process = @processes.at(slot)
-  if process.account.running > 0 { @sums += 1 }
-  if @alarms.fire_due(edit process.queue, target, used) { process.is_stopped = true }
-}
-
-// Arranges for a process's cores to interrupt in time for its next deadline, or takes it off them
-// if it has been stopped.
-fn Kernel.plan_process(edit self, slot: Slot, used: Ticks) {
-  edit process = @processes.at(slot)
-  process.account.split(used, @alarms.next_deadline(process.queue), @tolerance)
-  (account, is_stopped) = (process.account, process.is_stopped)
-  var core = process.first_core
-  for _ in 0..account.running {
-    @cores[core].runs_out = account.runs_out_after_split(@counters.at(core))
-    if is_stopped { @vacate(core) } else { @set_interrupt(core) }
-    core = @cores[core].next
-  }
-}
-
-inline fn Kernel.set_interrupt(edit self, core: Int) {
-  @counters.set_interrupt(core, min(@cores[core].alarm_at, @cores[core].runs_out))
 }
