@@ -8,8 +8,10 @@ part src/checking, src/running, src/switching
 
 import idmap { Id }
 import ./src/account { Account }
+import ./src/agenda { Agenda }
 import ./src/alarms { Alarms, Owner, Queue }
-import ./src/counters { Counters, no_interrupt }
+import ./src/counters { Counters, Instant }
+import ./src/interrupts { Interrupts }
 import ./src/schedule { Schedule }
 import ./src/slab { Slab, Slot, Tagged, no_slot }
 import ./src/units
@@ -121,15 +123,26 @@ pub type Kernel {
   pub readonly refills: Int = 0,
 
   counters: Counters,
+  interrupts: Interrupts,
   cores: List<Core>,
   processes: Slab<Process> = Slab<Process>.new(Process {}),
   threads: Slab<Thread> = Slab<Thread>.new(Thread { process: no_slot }),
   alarms: Alarms = Alarms.new(),
+  lookahead: Int = 1,  // About twice the time that `run_until_firing` has lately had to run.
+
+  // These only matter during a run, and are kept to save allocating them.
+  due: List<Int> = [],  // The cores that may still need a refill when it ends.
+  agenda: Agenda = Agenda.new(),
 }
 
 // Makes a kernel whose cores are idle. They're numbered from 0.
 pub fn Kernel.new(cores: CoreCount, tolerance: Ticks = 0) -> Kernel {
-  Kernel { tolerance, counters: Counters.new(cores), cores: List.filled(cores, Core {}) }
+  Kernel {
+    tolerance,
+    counters: Counters.new(cores),
+    interrupts: Interrupts.new(cores),
+    cores: List.filled(cores, Core {}),
+  }
 }
 
 // Makes a process with no threads. It lasts until `exit_process`, even if its threads all exit.
@@ -192,27 +205,25 @@ pub fn Kernel.exit_process(edit self, process: ProcessId) -> ignorable Int fails
 // Lets one core run, while the others stand still.
 pub fn Kernel.run_core(edit self, core: Int, ticks: Ticks) fails Refusal {
   end = @counters.end_of_solo(core, ticks)
-  while @counters.run_solo(core, end) { @interrupt(core) }
+  round = @interrupts.at(core) - ticks
+  if round <= @counters.rounds() { return @run_alone(core, end) }
+  @counters.run_solo(core, end)
+  @interrupts.set(core, round)
 }
 
 // Lets every core run. Within each tick, the cores take turns in the order of their numbers.
 pub fn Kernel.run(edit self, ticks: Ticks) fails Refusal {
   end = @counters.end_of_rounds(ticks)
-  while @counters.run_rounds(end) is some(core) { @interrupt(core) }
+  @run_together(end, ends_at_firing: false)
 }
 
 // Like `run`, but ends with the tick in which an alarm fires, so that the caller can respond to it.
 // Returns how many ticks each core ran, which is 0 if a firing is already waiting to be taken.
 pub fn Kernel.run_until_firing(edit self, ticks: Ticks) -> Int fails Refusal {
-  start = @counters.rounds
-  var end = @counters.end_of_rounds(ticks)
-  if @alarms.has_firings() { return 0 }
-  while @counters.run_rounds(end) is some(core) {
-    @interrupt(core)
-    if @alarms.has_firings() { end = @counters.rounds + 1 }
-  }
-
-  end - start
+  start = @counters.rounds()
+  end = @counters.end_of_rounds(ticks)
+  if not @alarms.has_firings() { @run_to_first_firing(end) }
+  @counters.rounds() - start
 }
 
 // Sets an alarm that fires once the target has used `after` more ticks. With a period, it then
