@@ -4,13 +4,15 @@
 
 pub module
 
-part src/checking, src/running, src/switching
+part src/checking, src/ganging, src/running, src/switching
 
+import hint
 import idmap { Id }
 import ./src/account { Account }
 import ./src/agenda { Agenda }
 import ./src/alarms { Alarms, Owner, Queue }
 import ./src/counters { Counters, Instant }
+import ./src/gang { Gang }
 import ./src/interrupts { Interrupts }
 import ./src/schedule { Schedule }
 import ./src/slab { Slab, Slot, Tagged, no_slot }
@@ -110,6 +112,7 @@ type Core {
   runs_out: Int = 0,       // The first reading that's over the process's allowance.
   previous: Int = 0,       // Its neighbors in the ring of cores that the process is on.
   next: Int = 0,
+  gang: u32? = none,  // Its gang's position in `gangs`.
 }
 
 pub type Kernel {
@@ -133,6 +136,7 @@ pub type Kernel {
   // These only matter during a run, and are kept to save allocating them.
   due: List<Int> = [],  // The cores that may still need a refill when it ends.
   agenda: Agenda = Agenda.new(),
+  gangs: List<Gang> = [],
 }
 
 // Makes a kernel whose cores are idle. They're numbered from 0.

@@ -60,6 +60,9 @@ pub inline fn Account.refill(edit self, edit runs_out: Int, reading: Ticks) -> I
   refills
 }
 
+// Returns how many more refills it will take to empty the reserve.
+pub inline fn Account.refills_left(self) -> Int { (@reserve + @share) / (@share + 1) }
+
 // Works out new allowances, so that a core runs out no later than `tolerance` after the deadline.
 // Each core then takes its own from `runs_out_after_split`.
 pub inline fn Account.split(edit self, total: Ticks, deadline: Deadline, tolerance: Ticks) {

@@ -16,7 +16,7 @@ pub type Counters {
   pub now: Instant,  // The latest tick. Between runs, it's the end of a round.
   core_bits: Bits,
   instants_per_round: Int,
-  solo: List<Ticks>,  // The ticks that each core has run alone.
+  pub readonly solo: List<Ticks>,  // The ticks that each core has run alone.
   most_solo: Ticks = 0,
   capacity: Ticks,  // The cores share max_ticks equally, so that no total can pass it.
 }

@@ -55,6 +55,7 @@ fn Kernel.run_through_interrupts(edit self, last_round: Int, ends_at_firing: Boo
 
   // The agenda takes nothing past its end, so from here until the next run it ignores what's added.
   @counters.now = @agenda.end
+  while @gangs.size > 0 { @disband(u32(@gangs.size - 1)) }
   for index in 0..@due.size {
     core = @due[index]
     if @interrupts.at(core) <= @counters.rounds() {
@@ -64,12 +65,24 @@ fn Kernel.run_through_interrupts(edit self, last_round: Int, ends_at_firing: Boo
   }
 }
 
+// Returns how many whole rounds the run has to go, or 0 between runs.
+inline fn Kernel.rounds_left(self) -> Ticks {
+  max(0, @counters.round_of(@agenda.end - @counters.now))
+}
+
 inline fn Kernel.plan_run(edit self, last_round: Int) {
   @interrupts.find_due(last_round, edit @due)
   @agenda.restart(@counters.end_of(last_round), room: 2 * @due.size)
-  for core in @due {
+  rounds = @rounds_left()
+  for index in 0..@due.size {
+    core = @due[index]
     @agenda.add_unsorted(@counters.instant_when(core, @cores[core].alarm_at))
-    @agenda.add_unsorted(@next_account_visit(core))
+    if not is_worth_a_gang(@processes.at(@cores[core].process).account, rounds) {
+      @agenda.add_unsorted(@next_account_visit(core))
+    } else if @cores[core].gang is none {
+      first_sum = @form_gang(@cores[core].process)
+      @agenda.add_unsorted(first_sum)
+    }
   }
 
   @agenda.sort()
@@ -93,7 +106,9 @@ fn Kernel.interrupt(edit self, core: Int) {
     @set_interrupt(core)
   }
 
-  if @cores[core].runs_out <= reading {
+  if @cores[core].gang is some(gang) {
+    @visit_gang(gang, process)
+  } else if @cores[core].runs_out <= reading {
     @refill(core)
     if @cores[core].runs_out == reading { @check_process(process) } else { @plan_core(core) }
   }
@@ -103,7 +118,12 @@ fn Kernel.interrupt(edit self, core: Int) {
 }
 
 fn Kernel.stop_thread(edit self, slot: Slot) {
-  if @threads.at(slot).state is :running { @put_to_sleep(@threads.at(slot).used_or_core) }
+  if @threads.at(slot).state is :running {
+    core = @threads.at(slot).used_or_core
+    if @cores[core].gang is some(gang) { @disband(gang) }
+    @put_to_sleep(core)
+  }
+
   @threads.at(slot).state = :stopped
 
   // A core that this leaves alone in a run starts to put off its refills.
