@@ -8,14 +8,14 @@ part src/checking, src/ganging, src/running, src/switching
 
 import hint
 import idmap { Id }
-import ./src/account { Account }
+import ./src/account { Account, Grant }
 import ./src/agenda { Agenda }
 import ./src/alarms { Alarms, Owner, Queue }
-import ./src/counters { Counters, Instant }
 import ./src/gang { Gang }
-import ./src/interrupts { Interrupts }
+import ./src/rounds { Instant, Rounds }
 import ./src/schedule { Schedule }
 import ./src/slab { Slab, Slot, Tagged, no_slot }
+import ./src/timers { Timers }
 import ./src/units
 
 pub const max_ticks = units.max_ticks
@@ -73,7 +73,7 @@ pub type Alarm = alarms.Alarm
 
 pub type Process {
   account: Account = Account.new(),
-  first_core: Int = 0,  // Any core in its ring, if it's running.
+  first_core: Size = 0,  // Any core in its ring, if it's running.
   last_thread: Slot = no_slot,
   queue: Queue = Queue.new(),
   tag: u32 = 0,
@@ -82,7 +82,7 @@ pub type Process {
 
 pub type Thread {
   // The time that it has used. While it's running, this is its core, which keeps the time.
-  used_or_core: Int = 0,
+  used_or_core: Ticks = 0,
   process: Slot,
   previous: Slot = no_slot,  // Its neighbors in its process's list of threads.
   next: Slot = no_slot,
@@ -103,17 +103,20 @@ pub Thread is Tagged {
   fn set_tag(edit self, tag: u32) { @tag = tag }
 }
 
-// What's running on a core. If `thread` is `no_slot`, the core is idle, and the rest is stale.
 type Core {
-  thread: Slot = no_slot,
+  thread: Slot = no_slot,  // This is `no_slot` if the core is idle.
   process: Slot = no_slot,
-  thread_offset: Int = 0,  // The thread's time, less the core's reading.
-  alarm_at: Int = 0,       // The reading at which the thread's next alarm is due.
-  runs_out: Int = 0,       // The first reading that's over the process's allowance.
-  previous: Int = 0,       // Its neighbors in the ring of cores that the process is on.
-  next: Int = 0,
+  used_before: Ticks = 0,  // The thread's time when it came on.
+  since: Since = 0,  // The round in which it came on, less the ticks that it has since run alone.
+  previous: Size,  // Its neighbors in the ring of cores that the process is on, or else itself.
+  next: Size,
   gang: u32? = none,  // Its gang's position in `gangs`.
+  solo: Ticks = 0,    // All the ticks that the core has run alone, busy or idle.
 }
+
+type Since = Int where -max_ticks <= it <= max_ticks
+
+inline fn Core.thread_time(self, round: Ticks) -> Ticks { @used_before + (round - @since) }
 
 pub type Kernel {
   // The most ticks that a process can use between an alarm's deadline and its firing.
@@ -125,16 +128,17 @@ pub type Kernel {
   // How many times a core that ran out of its allowance got more without a sum.
   pub readonly refills: Int = 0,
 
-  counters: Counters,
-  interrupts: Interrupts,
+  rounds: Rounds,
+  timers: Timers,
   cores: List<Core>,
+  most_solo: Ticks = 0,
   processes: Slab<Process> = Slab<Process>.new(Process {}),
   threads: Slab<Thread> = Slab<Thread>.new(Thread { process: no_slot }),
   alarms: Alarms = Alarms.new(),
   lookahead: Int = 1,  // About twice the time that `run_until_firing` has lately had to run.
 
   // These only matter during a run, and are kept to save allocating them.
-  due: List<Int> = [],  // The cores that may still need a refill when it ends.
+  due: List<Size> = [],
   agenda: Agenda = Agenda.new(),
   gangs: List<Gang> = [],
 }
@@ -143,9 +147,9 @@ pub type Kernel {
 pub fn Kernel.new(cores: CoreCount, tolerance: Ticks = 0) -> Kernel {
   Kernel {
     tolerance,
-    counters: Counters.new(cores),
-    interrupts: Interrupts.new(cores),
-    cores: List.filled(cores, Core {}),
+    rounds: Rounds.new(cores),
+    timers: Timers.new(cores),
+    cores: List.filled_by(cores, core => Core { previous: core, next: core }),
   }
 }
 
@@ -177,8 +181,8 @@ pub fn Kernel.wake(edit self, thread: ThreadId, core: Int) fails Refusal {
 
 // Takes a thread off its core, if it's on one.
 pub fn Kernel.sleep(edit self, thread: ThreadId) fails Refusal {
-  runner = @threads.at(@find_thread(thread))
-  if runner.state is :running { @put_to_sleep(runner.used_or_core) }
+  slot = @find_thread(thread)
+  if @threads.at(slot).state is :running { @put_to_sleep(slot) }
 }
 
 // Ends a thread and its alarms, and returns the time that it used. That time stays in its process's
@@ -208,26 +212,28 @@ pub fn Kernel.exit_process(edit self, process: ProcessId) -> ignorable Int fails
 
 // Lets one core run, while the others stand still.
 pub fn Kernel.run_core(edit self, core: Int, ticks: Ticks) fails Refusal {
-  end = @counters.end_of_solo(core, ticks)
-  round = @interrupts.at(core) - ticks
-  if round <= @counters.rounds() { return @run_alone(core, end) }
-  @counters.run_solo(core, end)
-  @interrupts.set(core, round)
+  if not 0 <= core < @cores.size { fail :no_such_core }
+  if ticks > @rounds.capacity - @rounds.current - @cores[core].solo { fail :counter_full }
+  if @rounds.current + ticks < min(@timers.alarm_at(core), @timers.runs_out(core)) {
+    @tick_alone(core, ticks)
+  } else {
+    @run_alone(core, ticks)
+  }
 }
 
 // Lets every core run. Within each tick, the cores take turns in the order of their numbers.
 pub fn Kernel.run(edit self, ticks: Ticks) fails Refusal {
-  end = @counters.end_of_rounds(ticks)
+  end = @last_round(ticks)
   @run_together(end, ends_at_firing: false)
 }
 
 // Like `run`, but ends with the tick in which an alarm fires, so that the caller can respond to it.
 // Returns how many ticks each core ran, which is 0 if a firing is already waiting to be taken.
 pub fn Kernel.run_until_firing(edit self, ticks: Ticks) -> Int fails Refusal {
-  start = @counters.rounds()
-  end = @counters.end_of_rounds(ticks)
+  start = @rounds.current
+  end = @last_round(ticks)
   if not @alarms.has_firings() { @run_to_first_firing(end) }
-  @counters.rounds() - start
+  @rounds.current - start
 }
 
 // Sets an alarm that fires once the target has used `after` more ticks. With a period, it then
@@ -285,6 +291,12 @@ pub fn Kernel.used(self, target: Target) -> Int fails Refusal {
 pub fn Kernel.thread_on(self, core: Int) -> ThreadId? fails Refusal {
   if not 0 <= core < @cores.size { fail :no_such_core }
   if @cores[core].thread == no_slot { none } else { @threads.id_at(@cores[core].thread) }
+}
+
+// Returns the round in which a run of all the cores would end.
+inline fn Kernel.last_round(self, ticks: Ticks) -> Ticks fails Refusal {
+  if ticks > @rounds.capacity - @rounds.current - @most_solo { fail :counter_full }
+  @rounds.current + ticks
 }
 
 inline fn Kernel.find_thread(self, id: ThreadId) -> Slot fails Refusal {

@@ -7,65 +7,66 @@
 // onto, draws on the reserve, and a core that it leaves gives back what it didn't use. Only a core
 // that runs out when the reserve is empty needs a sum, and by then half the time has been used.
 //
-// A core keeps its allowance as `runs_out`, the first reading of its counter that exceeds it.
+// A core that has the reserve to itself takes all of it as a loan, and draws on that instead.
 
 import ./units { Deadline, Ticks, max_ticks, no_deadline }
 
 // The share of a process that has no alarm. No core can run out of it, and no split gives so much.
 const unlimited = max_ticks
 
+// Any part of the time that's left until a deadline plus the tolerance.
+pub type Budget = Int where 0 <= it <= 2 * max_ticks
+
 pub type Account {
-  offset: Int = 0,  // The total, less the readings of the cores that the process is on.
+  pub readonly banked: Ticks = 0,         // The ticks that it used on the cores that it has left.
   pub readonly share: Ticks = unlimited,  // How much a core draws at a time.
-  pub readonly reserve: Int = 0,
+  pub readonly reserve: Budget = 0,
   pub readonly running: u32 = 0,  // How many cores the process is on.
   width: u32 = 1,                 // The most cores that any split has found it on.
 }
 
+// What a core may use without coming back to the account.
+pub data Grant { allowance: Ticks, loan: Budget, share: Ticks }
+
 pub fn Account.new() -> Account { Account {} }
 
-// Returns the process's total, given the sum of its cores' readings.
-pub fn Account.total(self, readings: Int) -> Int { @offset + readings }
-
-// Brings the process onto a core, and returns when that core runs out.
-pub inline fn Account.join(edit self, reading: Ticks) -> Int {
+// Brings the process onto a core. Any other core has to have given back its loan.
+pub inline fn Account.join(edit self) -> Grant {
   @running += 1
-  @offset -= reading
-  if @share == unlimited { return reading + unlimited + 1 }
-  allowance = min(@reserve, @share)
-  @reserve -= allowance
-  reading + allowance + 1
+  if @share == unlimited {
+    Grant { allowance: unlimited, loan: 0, share: unlimited }
+  } else {
+    @draw()
+  }
 }
 
-// Takes the process off a core, and returns the rest of its allowance to the reserve.
-pub inline fn Account.leave(edit self, reading: Ticks, runs_out: Int) {
-  require reading < runs_out
-
+// Takes the process off a core, and banks its ticks there.
+pub inline fn Account.leave(edit self, spent: Int, unused: Int) {
   @running -= 1
-  @offset += reading
-  if @share != unlimited { @reserve += runs_out - reading - 1 }
+  @banked += spent
+  if @share != unlimited { @give_back(unused) }
 }
 
-// Renews a core's allowance as often as it has run out by this reading, and returns how often that
-// was. If it's still out after that, the reserve is empty, and a sum is needed.
-pub inline fn Account.refill(edit self, edit runs_out: Int, reading: Ticks) -> Int {
-  require runs_out <= reading
+// Refills a core that has just run out, and has no loan.
+pub inline fn Account.renew(edit self) -> Grant {
+  require @reserve > 0
 
-  // A refill also pays for the tick that went past the allowance.
-  draw = @share + 1
-  refills = (min(reading - runs_out + 1, @reserve) + @share) / draw
-  drawn = min(refills * draw, @reserve)
-  @reserve -= drawn
-  runs_out += drawn
-  refills
+  @reserve -= 1  // This pays for the tick that went past the allowance.
+  @draw()
 }
 
-// Returns how many more refills it will take to empty the reserve.
-pub inline fn Account.refills_left(self) -> Int { (@reserve + @share) / (@share + 1) }
+pub inline fn Account.lend(edit self) -> Budget { replace(edit @reserve, 0) }
 
-// Works out new allowances, so that a core runs out no later than `tolerance` after the deadline.
-// Each core then takes its own from `runs_out_after_split`.
-pub inline fn Account.split(edit self, total: Ticks, deadline: Deadline, tolerance: Ticks) {
+pub inline fn Account.give_back(edit self, unused: Int) { @reserve += unused }
+
+// Returns a new grant for each of the process's cores, so that one of them comes back no later than
+// `tolerance` after the deadline.
+pub inline fn Account.split(
+  edit self,
+  total: Ticks,
+  deadline: Deadline,
+  tolerance: Ticks,
+) -> Grant {
   require total < deadline
 
   // The width never shrinks. If it did, threads that sleep and wake together would empty the
@@ -78,6 +79,24 @@ pub inline fn Account.split(edit self, total: Ticks, deadline: Deadline, toleran
     @share = budget / (2 * Int(@width))
     @reserve = budget - @share * @running
   }
+
+  @grant(@share)
 }
 
-pub fn Account.runs_out_after_split(self, reading: Ticks) -> Int { reading + @share + 1 }
+// Returns how many refills a core needs once it's `over` its allowance by so many ticks, and how
+// much they draw from `funds`. Each also pays for the tick that went past the allowance before it.
+pub inline fn refill(over: Int, funds: Int, share: Ticks) -> (Int, Int) {
+  refills = (min(over, funds) + share) / (share + 1)
+  (refills, min(refills * (share + 1), funds))
+}
+
+inline fn Account.draw(edit self) -> Grant {
+  allowance = min(@reserve, @share)
+  @reserve -= allowance
+  @grant(allowance)
+}
+
+inline fn Account.grant(edit self, allowance: Ticks) -> Grant {
+  loan = if @running == 1 { @lend() } else { 0 }
+  Grant { allowance, loan, share: @share }
+}

@@ -4,7 +4,7 @@
 
 import hint
 import sorted/numbers
-import ./counters { Instant }
+import ./rounds { Instant }
 
 const lanes = 16
 const small_batch = 3 * lanes

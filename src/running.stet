@@ -1,84 +1,81 @@
-// How the kernel runs its cores.
-//
-// Most interrupts are refills, which nobody can see until the run is over. If a process has just
-// one core running, that core will get its whole reserve, so the time of its next sum is known. The
-// run goes straight there, or to its own end, and then makes all of that core's refills at once.
+// How the kernel runs its cores. It skips from one interrupt to the next, and then makes the
+// refills that needed none.
 
 part of cpualarm
 
-// Runs one core through its interrupts, until its counter reads `end`.
-fn Kernel.run_alone(edit self, core: Int, end: Int) {
-  while @cores[core].thread != no_slot {
-    running = @cores[core]
-    next_sum = running.runs_out + @processes.at(running.process).account.reserve
-    reading = min(end, min(running.alarm_at, next_sum))
-    @counters.run_solo(core, reading)
-    @set_interrupt(core)
+// Runs one core through its interrupts. No other core can draw on its process's reserve meanwhile,
+// so it borrows all of that.
+fn Kernel.run_alone(edit self, core: Size, ticks: Ticks) {
+  hint.no_inline()
+  var left = ticks
+  while left > 0 and @cores[core].thread != no_slot {
+    @lend_reserve(core)
+    step = min(left, min(@timers.alarm_at(core), @timers.asks_at(core)) - @rounds.current)
+    @refills += @timers.refill(core, @rounds.current + step)
+    @recall_loan(core)
+    @tick_alone(core, step)
     @interrupt(core)
-    if reading == end { return }
+    left -= step
   }
 
-  @counters.run_solo(core, end)
+  @tick_alone(core, left)
+}
+
+inline fn Kernel.tick_alone(edit self, core: Size, ticks: Ticks) {
+  @cores[core].solo += ticks
+  @cores[core].since -= ticks
+  @most_solo = max(@most_solo, @cores[core].solo)
+  @timers.bring_forward(core, ticks)
 }
 
 // Runs in ever longer stretches until one has a firing, so as not to plan far beyond it.
-fn Kernel.run_to_first_firing(edit self, last_round: Int) {
-  start = @counters.rounds()
+fn Kernel.run_to_first_firing(edit self, last_round: Ticks) {
+  start = @rounds.current
   var end = min(last_round, start + @lookahead)
   loop {
     @run_together(end, ends_at_firing: true)
     if @alarms.has_firings() { break }
     if end == last_round { return }
-    end = min(last_round, max(end + (end - start), @interrupts.floor))
+    end = min(last_round, max(end + (end - start), @timers.floor))
   }
 
-  @lookahead += (@counters.rounds() - start) / 4 - @lookahead / 8
+  @lookahead += (@rounds.current - start) / 4 - @lookahead / 8
 }
 
-inline fn Kernel.run_together(edit self, last_round: Int, ends_at_firing: Bool) {
-  if last_round < @interrupts.floor {
-    @counters.now = @counters.end_of(last_round)
+inline fn Kernel.run_together(edit self, last_round: Ticks, ends_at_firing: Bool) {
+  if last_round < @timers.floor {
+    @rounds.advance_to(@rounds.end_of(last_round))
   } else {
     @run_through_interrupts(last_round, ends_at_firing)
   }
 }
 
-fn Kernel.run_through_interrupts(edit self, last_round: Int, ends_at_firing: Bool) {
+fn Kernel.run_through_interrupts(edit self, last_round: Ticks, ends_at_firing: Bool) {
   @plan_run(last_round)
-  while @agenda.pop_after(@counters.now) is some(instant) {
-    @counters.now = instant
-    @interrupt(@counters.core_of(instant))
-    if ends_at_firing and @alarms.has_firings() {
-      @agenda.end = @counters.end_of(@counters.rounds())
-    }
+  while @agenda.pop_after(@rounds.now) is some(instant) {
+    @rounds.advance_to(instant)
+    @interrupt(@rounds.core_of(instant))
+    if ends_at_firing and @alarms.has_firings() { @agenda.end = @rounds.end_of(@rounds.current) }
   }
 
   // The agenda takes nothing past its end, so from here until the next run it ignores what's added.
-  @counters.now = @agenda.end
+  @rounds.advance_to(@agenda.end)
   while @gangs.size > 0 { @disband(u32(@gangs.size - 1)) }
-  for index in 0..@due.size {
-    core = @due[index]
-    if @interrupts.at(core) <= @counters.rounds() {
-      @refill(core)
-      @set_interrupt(core)
-    }
-  }
+  @refills += @timers.refill_all(@rounds.current)
 }
 
 // Returns how many whole rounds the run has to go, or 0 between runs.
-inline fn Kernel.rounds_left(self) -> Ticks {
-  max(0, @counters.round_of(@agenda.end - @counters.now))
-}
+inline fn Kernel.rounds_left(self) -> Ticks { max(0, @rounds.round_of(@agenda.end - @rounds.now)) }
 
-inline fn Kernel.plan_run(edit self, last_round: Int) {
-  @interrupts.find_due(last_round, edit @due)
-  @agenda.restart(@counters.end_of(last_round), room: 2 * @due.size)
+inline fn Kernel.plan_run(edit self, last_round: Ticks) {
+  @timers.find_due(last_round, edit @due)
+  @agenda.restart(@rounds.end_of(last_round), room: 2 * @due.size)
   rounds = @rounds_left()
   for index in 0..@due.size {
     core = @due[index]
-    @agenda.add_unsorted(@counters.instant_when(core, @cores[core].alarm_at))
+    @agenda.add_unsorted(@rounds.instant(@timers.alarm_at(core), core))
     if not is_worth_a_gang(@processes.at(@cores[core].process).account, rounds) {
-      @agenda.add_unsorted(@next_account_visit(core))
+      @agenda.add_unsorted(@rounds.instant(@timers.asks_at(core), core))
     } else if @cores[core].gang is none {
       first_sum = @form_gang(@cores[core].process)
       @agenda.add_unsorted(first_sum)
@@ -88,62 +85,61 @@ inline fn Kernel.plan_run(edit self, last_round: Int) {
   @agenda.sort()
 }
 
-// Cores that share a reserve have to draw on it in order, but one that's alone can put that off.
-inline fn Kernel.next_account_visit(self, core: Int) -> Instant {
-  account = @processes.at(@cores[core].process).account
-  @counters.instant_when(core, @cores[core].runs_out + account.reserve * Int(account.running == 1))
-}
-
-// Handles a core's latest tick. It's harmless to call this when nothing is due.
-fn Kernel.interrupt(edit self, core: Int) {
-  (thread, process) = (@cores[core].thread, @cores[core].process)
-  if thread == no_slot { return }
-  reading = @counters.at(core)
-  var has_hit_limit = false
-  if @cores[core].alarm_at == reading {
-    has_hit_limit = @fire_thread_alarms(core)
-    @agenda.add(@counters.instant_when(core, @cores[core].alarm_at))
-    @set_interrupt(core)
-  }
-
+// Handles a core's tick in the current round. It's harmless to call this when nothing is due.
+inline fn Kernel.interrupt(edit self, core: Size) {
+  thread = @cores[core].thread
+  has_hit_limit = @timers.alarm_at(core) == @rounds.current and @fire_thread_alarms(core)
   if @cores[core].gang is some(gang) {
-    @visit_gang(gang, process)
-  } else if @cores[core].runs_out <= reading {
-    @refill(core)
-    if @cores[core].runs_out == reading { @check_process(process) } else { @plan_core(core) }
+    @visit_gang(gang, @cores[core].process)
+  } else if @timers.asks_at(core) == @rounds.current {
+    @visit_account(core)
   }
 
   // This comes last, since a stopped thread can only leave once its process has paid for the tick.
-  if has_hit_limit { @stop_thread(thread) }
+  if has_hit_limit { @stop_thread(thread, core) }
 }
 
-fn Kernel.stop_thread(edit self, slot: Slot) {
+// Gets more time for a core that has just gone past its allowance and its loan.
+inline fn Kernel.visit_account(edit self, core: Size) {
+  (slot, round) = (@cores[core].process, @rounds.current)
+  @refills += @timers.refill(core, round)
+  edit account = @processes.at(slot).account
+  if account.reserve > 0 {
+    grant = account.renew()
+    @refills += 1
+    @grant(core, round, grant)
+  } else if account.running > 1 {
+    @check_process(slot)
+  } else {
+    // This is `check_process` for the usual case, with no ring of cores to go around.
+    used: Ticks = account.banked + (round - @cores[core].since)
+    @fire_process_alarms(slot, used)
+    grant = @split(slot, used)
+    @grant(core, round, grant)
+    if @processes.at(slot).is_stopped { @vacate_all(slot) }
+  }
+}
+
+fn Kernel.stop_thread(edit self, slot: Slot, core: Size) {
+  hint.no_inline()
   if @threads.at(slot).state is :running {
-    core = @threads.at(slot).used_or_core
     if @cores[core].gang is some(gang) { @disband(gang) }
-    @put_to_sleep(core)
+    @refills += @timers.refill(core, @rounds.current)
+    @put_to_sleep(slot)
   }
 
   @threads.at(slot).state = :stopped
-
-  // A core that this leaves alone in a run starts to put off its refills.
-  process = @processes.at(@threads.at(slot).process)
-  if process.account.running == 1 and @counters.now < @agenda.end { @due.push(process.first_core) }
 }
 
-inline fn Kernel.refill(edit self, core: Int) {
-  edit running = @cores[core]
-  @refills += @processes.at(running.process).account
-    .refill(edit running.runs_out, @counters.at(core))
+inline fn Kernel.grant(edit self, core: Size, round: Ticks, grant: Grant) {
+  @timers.grant(core, round, grant)
+  @agenda.add(@rounds.instant(@timers.asks_at(core), core))
 }
 
-// Follows a change to a core's allowance.
-inline fn Kernel.plan_core(edit self, core: Int) {
-  @set_interrupt(core)
-  @agenda.add(@next_account_visit(core))
+inline fn Kernel.lend_reserve(edit self, core: Size) {
+  @timers.lend(core, @processes.at(@cores[core].process).account.lend())
 }
 
-inline fn Kernel.set_interrupt(edit self, core: Int) {
-  reading = min(@cores[core].alarm_at, @cores[core].runs_out)
-  @interrupts.set(core, @counters.round_when(core, reading))
+inline fn Kernel.recall_loan(edit self, core: Size) {
+  @processes.at(@cores[core].process).account.give_back(@timers.recall(core))
 }

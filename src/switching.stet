@@ -2,64 +2,72 @@
 
 part of cpualarm
 
-inline fn Kernel.occupy(edit self, core: Int, slot: Slot) {
-  reading = @counters.at(core)
+inline fn Kernel.occupy(edit self, core: Size, slot: Slot) {
   edit thread = @threads.at(slot)
-  thread_offset = replace(edit thread.used_or_core, core) - reading
+  (owner, queue, round) = (thread.process, thread.queue, @rounds.current)
   thread.state = :running
+  edit entered = @cores[core]
+  entered.used_before = replace(edit thread.used_or_core, core)
+  (entered.thread, entered.process, entered.since) = (slot, owner, round)
+  @set_thread_timer(core, queue)
 
-  edit process = @processes.at(thread.process)
-  @cores[core] = Core {
-    thread: slot,
-    process: thread.process,
-    thread_offset,
-    alarm_at: @alarms.next_deadline(thread.queue) - thread_offset,
-    runs_out: process.account.join(reading),
-    previous: core,
-    next: core,
+  if @processes.at(owner).account.running == 0 {
+    @processes.at(owner).first_core = core
+  } else {
+    @join_ring(core, @processes.at(owner).first_core)
   }
 
-  neighbor = replace(edit process.first_core, core)
-  if process.account.running > 1 {
-    @link_cores(core, @cores[neighbor].next)
-    @link_cores(neighbor, core)
-  }
-
-  @set_interrupt(core)
+  @timers.grant(core, round, @processes.at(owner).account.join())
 }
 
-inline fn Kernel.put_to_sleep(edit self, core: Int) {
-  slot = @cores[core].process
-  @vacate(core)
+// Takes a thread off its core, which has to have had its tick in this round.
+inline fn Kernel.put_to_sleep(edit self, slot: Slot) {
+  owner = @threads.at(slot).process
+  @vacate(slot, @rounds.current)
 
   // An alarm that's due mustn't wait for a process that may never run again. Then all of the time
   // that's left is in the reserve, so a large one saves looking at the alarms.
-  process = @processes.at(slot)
+  process = @processes.at(owner)
   if process.account.reserve < @tolerance and process.account.running == 0 {
-    if @alarms.has_due(process.queue, process.account.total(0)) { @check_process(slot) }
+    if @alarms.has_due(process.queue, process.account.banked) { @check_process(owner) }
   }
 }
 
-inline fn Kernel.vacate(edit self, core: Int) {
-  reading = @counters.at(core)
-  edit leaver = @cores[core]
-  edit thread = @threads.at(replace(edit leaver.thread, no_slot))
-  thread.used_or_core = leaver.thread_offset + reading
+// Takes a thread off its core, whose last tick was in this round.
+inline fn Kernel.vacate(edit self, slot: Slot, round: Ticks) {
+  edit thread = @threads.at(slot)
+  (core, owner) = (thread.used_or_core, thread.process)
+  thread.used_or_core = @cores[core].thread_time(round)
   thread.state = :asleep
-  @interrupts.clear(core)
+  @cores[core].thread = no_slot
 
-  edit process = @processes.at(leaver.process)
-  process.account.leave(reading, leaver.runs_out)
-  (previous, next) = (leaver.previous, leaver.next)
-  process.first_core = next
-  @link_cores(previous, next)
+  (spent, unused) = (round - @cores[core].since, @timers.asks_at(core) - round - 1)
+  @timers.clear(core)
+  @processes.at(owner).account.leave(spent, unused)
+
+  (previous, next) = (@cores[core].previous, @cores[core].next)
+  if next != core {
+    @processes.at(owner).first_core = next
+    @link_cores(previous, next)
+    @link_cores(core, core)
+  }
 }
 
 fn Kernel.vacate_all(edit self, slot: Slot) {
-  while @processes.at(slot).account.running > 0 { @vacate(@processes.at(slot).first_core) }
+  hint.no_inline()
+  while @processes.at(slot).account.running > 0 {
+    core = @processes.at(slot).first_core
+    @vacate(@cores[core].thread, @rounds.run_by(core, @rounds.now))
+  }
 }
 
-inline fn Kernel.link_cores(edit self, previous: Int, next: Int) {
+inline fn Kernel.join_ring(edit self, core: Size, neighbor: Size) {
+  @recall_loan(neighbor)
+  @link_cores(core, @cores[neighbor].next)
+  @link_cores(neighbor, core)
+}
+
+inline fn Kernel.link_cores(edit self, previous: Size, next: Size) {
   @cores[previous].next = next
   @cores[next].previous = previous
 }

@@ -1,0 +1,162 @@
+// The rounds in which each core has something to do.
+//
+// Threads come and go far more often than runs start, so nothing is kept in order. A change is a
+// few stores, and a run finds its cores by a vector scan. Floors let it skip the quiet blocks.
+//
+// Most interrupts would be refills, which nobody can see until the run is over. So a core that has
+// its process's reserve to itself gets all of it as a loan, and needs no interrupt until that has
+// been spent. Its refills from the loan are made as the run ends, for a whole block at once.
+
+import masks
+import ./account { Grant, refill }
+import ./units { Ticks }
+
+const lanes = 64
+const idle = Int.max_value()
+
+pub type Round = Int where it >= 0
+
+type Block {
+  alarm_at: [Round; lanes] = [idle; lanes],  // When its thread's next alarm is due.
+  runs_out: [Round; lanes] = [idle; lanes],  // When it first exceeds its allowance.
+  asks_at: [Round; lanes] = [idle; lanes],   // When it has spent its loan too.
+  share: [Ticks; lanes] = [0; lanes],        // The allowance that a refill gives it.
+}
+
+pub type Timers {
+  blocks: List<Block>,
+  floors: List<Int>,               // Nothing in a block happens before its floor.
+  pub readonly floor: Int = idle,  // And nothing at all happens before this.
+} where floors.size == blocks.size
+
+pub fn Timers.new(cores: Int) -> Timers {
+  blocks = cores.ceil_div(lanes)
+  Timers { blocks: List.filled(blocks, Block {}), floors: List.filled(blocks, idle) }
+}
+
+pub inline fn Timers.alarm_at(self, core: Size) -> Round {
+  @blocks[core / lanes].alarm_at[core % lanes]
+}
+
+pub inline fn Timers.runs_out(self, core: Size) -> Round {
+  @blocks[core / lanes].runs_out[core % lanes]
+}
+
+pub inline fn Timers.asks_at(self, core: Size) -> Round {
+  @blocks[core / lanes].asks_at[core % lanes]
+}
+
+pub inline fn Timers.set_alarm(edit self, core: Size, round: Round) {
+  @blocks[core / lanes].alarm_at[core % lanes] = round
+  @lower_floors(core, round)
+}
+
+// Gives a core a new allowance and loan, which start after this round.
+pub inline fn Timers.grant(edit self, core: Size, round: Ticks, grant: Grant) {
+  runs_out = round + grant.allowance + 1
+  edit block = @blocks[core / lanes]
+  block.runs_out[core % lanes] = runs_out
+  block.asks_at[core % lanes] = runs_out + grant.loan
+  block.share[core % lanes] = grant.share
+  @lower_floors(core, runs_out)
+}
+
+pub inline fn Timers.lend(edit self, core: Size, loan: Int) {
+  @blocks[core / lanes].asks_at[core % lanes] += loan
+}
+
+// Takes back what's left of a core's loan. Its refills have to be up to date.
+pub inline fn Timers.recall(edit self, core: Size) -> Int {
+  runs_out = @runs_out(core)
+  replace(edit @blocks[core / lanes].asks_at[core % lanes], runs_out) - runs_out
+}
+
+pub inline fn Timers.clear(edit self, core: Size) {
+  edit block = @blocks[core / lanes]
+  block.alarm_at[core % lanes] = idle
+  block.runs_out[core % lanes] = idle
+  block.asks_at[core % lanes] = idle
+}
+
+// When a core runs alone, the rounds stand still, so everything on that core comes sooner.
+pub inline fn Timers.bring_forward(edit self, core: Size, ticks: Ticks) {
+  edit block = @blocks[core / lanes]
+  block.alarm_at[core % lanes] -= ticks
+  block.runs_out[core % lanes] -= ticks
+  block.asks_at[core % lanes] -= ticks
+  @lower_floors(core, min(@alarm_at(core), @runs_out(core)))
+}
+
+// Replaces `due` with the cores that have an alarm, or need their account, in or before this round.
+pub simd fn Timers.find_due(self, round: Ticks, edit due: List<Size>) {
+  due.clear()
+  for index, block in @blocks {
+    if @floors[index] > round { continue }
+    var found = masks.bitmask_x64(lane => min(block.alarm_at[lane], block.asks_at[lane]) <= round)
+    while found != 0 {
+      due.push(index * lanes + masks.first_set_bit(found))
+      found = masks.clear_first_set_bit(found)
+    }
+  }
+}
+
+// Makes a core's refills from its loan, up to this round, and returns how many there were.
+pub inline fn Timers.refill(edit self, core: Size, round: Int) -> Int {
+  @blocks[core / lanes].refill(core % lanes, round)
+}
+
+// Does the same for all the cores, after a run that has handled every interrupt up to this round.
+pub simd fn Timers.refill_all(edit self, round: Ticks) -> Int {
+  var refills = 0, lowest = idle
+  for index in 0..@blocks.size {
+    if @floors[index] <= round {
+      edit block = @blocks[index]
+      refills += block.refill_once(round)
+      var behind = masks.bitmask_x64(lane => block.runs_out[lane] <= round)
+      while behind != 0 {
+        refills += block.refill(masks.first_set_bit(behind), round)
+        behind = masks.clear_first_set_bit(behind)
+      }
+
+      @floors[index] = block.earliest()
+    }
+
+    lowest = min(lowest, @floors[index])
+  }
+
+  @floor = lowest
+  refills
+}
+
+inline fn Timers.lower_floors(edit self, core: Size, round: Int) {
+  @floors[core / lanes] = min(@floors[core / lanes], round)
+  @floor = min(@floor, round)
+}
+
+inline fn Block.refill(edit self, lane: Size, round: Int) -> Int {
+  runs_out = @runs_out[lane]
+  (refills, drawn) = refill(max(0, round - runs_out + 1), @asks_at[lane] - runs_out, @share[lane])
+  @runs_out[lane] = runs_out + drawn
+  refills
+}
+
+// Gives one refill to each core that has run out, which is all that most of them need.
+inline fn Block.refill_once(edit self, round: Ticks) -> Int {
+  refills = masks.bitmask_x64(lane => @runs_out[lane] <= round).count_ones()
+  for lane in 0..lanes {
+    runs_out = @runs_out[lane]
+    refilled = min(min(runs_out, round) + @share[lane] + 1, @asks_at[lane])
+    @runs_out[lane] = if runs_out <= round { refilled } else { runs_out }
+  }
+
+  refills
+}
+
+inline fn Block.earliest(self) -> Int {
+  var earliest = idle
+  for lane in 0..lanes {
+    earliest = min(earliest, min(@alarm_at[lane], @runs_out[lane]))
+  }
+
+  earliest
+}
