@@ -8,7 +8,7 @@ part src/checking, src/ganging, src/running, src/switching
 
 import hint
 import idmap { Id }
-import ./src/account { Account, Grant }
+import ./src/account { Account, Grant, refills_to_spend }
 import ./src/agenda { Agenda }
 import ./src/alarms { Alarms, Owner, Queue }
 import ./src/gang { Gang }
@@ -162,7 +162,8 @@ pub fn Kernel.spawn_process(edit self) -> ProcessId {
 // Makes a thread that's asleep.
 pub fn Kernel.spawn_thread(edit self, process: ProcessId) -> ThreadId fails Refusal {
   owner = @find_process(process)
-  slot = @threads.add(Thread { process: owner })
+  state: ThreadState = if @processes.at(owner).is_stopped { :stopped } else { :asleep }
+  slot = @threads.add(Thread { process: owner, state })
   @link_threads(@processes.at(owner).last_thread, slot)
   @processes.at(owner).last_thread = slot
   @threads.id_at(slot)
@@ -171,9 +172,11 @@ pub fn Kernel.spawn_thread(edit self, process: ProcessId) -> ThreadId fails Refu
 // Puts a sleeping thread on an idle core.
 pub fn Kernel.wake(edit self, thread: ThreadId, core: Int) fails Refusal {
   slot = @find_thread(thread)
-  sleeper = @threads.at(slot)
-  if sleeper.state is :stopped or @processes.at(sleeper.process).is_stopped { fail :stopped }
-  if sleeper.state is :running { fail :already_running }
+  state = @threads.at(slot).state
+  if state is not :asleep {
+    fail if state is :stopped { :stopped } else { :already_running }
+  }
+
   if not 0 <= core < @cores.size { fail :no_such_core }
   if @cores[core].thread != no_slot { fail :core_busy }
   @occupy(core, slot)

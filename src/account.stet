@@ -33,11 +33,8 @@ pub fn Account.new() -> Account { Account {} }
 // Brings the process onto a core. Any other core has to have given back its loan.
 pub inline fn Account.join(edit self) -> Grant {
   @running += 1
-  if @share == unlimited {
-    Grant { allowance: unlimited, loan: 0, share: unlimited }
-  } else {
-    @draw()
-  }
+  grant = @draw()
+  if @share == unlimited { Grant { ..grant, allowance: unlimited } } else { grant }
 }
 
 // Takes the process off a core, and banks its ticks there.
@@ -55,7 +52,11 @@ pub inline fn Account.renew(edit self) -> Grant {
   @draw()
 }
 
-pub inline fn Account.lend(edit self) -> Budget { replace(edit @reserve, 0) }
+pub inline fn Account.lend(edit self) -> Budget {
+  loan = @reserve
+  @reserve = 0
+  loan
+}
 
 pub inline fn Account.give_back(edit self, unused: Int) { @reserve += unused }
 
@@ -86,9 +87,11 @@ pub inline fn Account.split(
 // Returns how many refills a core needs once it's `over` its allowance by so many ticks, and how
 // much they draw from `funds`. Each also pays for the tick that went past the allowance before it.
 pub inline fn refill(over: Int, funds: Int, share: Ticks) -> (Int, Int) {
-  refills = (min(over, funds) + share) / (share + 1)
+  refills = refills_to_spend(min(over, funds), share)
   (refills, min(refills * (share + 1), funds))
 }
+
+pub inline fn refills_to_spend(funds: Int, share: Ticks) -> Int { (funds + share) / (share + 1) }
 
 inline fn Account.draw(edit self) -> Grant {
   allowance = min(@reserve, @share)

@@ -117,6 +117,7 @@ pub inline fn Alarms.fire_due(edit self, edit queue: Queue, target: Target, used
       @pending[alarm.last_firing - @taken].overruns += expiries
     } else {
       alarm.last_firing = @taken + @pending.size
+      if @pending.is_empty() { @pending.reserve(32) }
       @pending.push(Firing { alarm: id, target, action, due, used, overruns: expiries - 1 })
     }
 
@@ -135,6 +136,7 @@ pub fn Alarms.has_firings(self) -> Bool { not @pending.is_empty() }
 
 pub fn Alarms.take_firings(edit self) -> List<Firing> {
   @taken += @pending.size
+  if @pending.is_empty() { return [] }
   @pending.take()
 }
 

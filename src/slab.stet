@@ -19,7 +19,7 @@ pub trait Tagged {
 pub type Slab<T: Tagged + Plain> {
   values: List<T>,
   free: List<Id<T>>,  // The next id of each free slot.
-}
+} where values.size <= 1 << 32
 
 // An id's number is the slot less one, plus this for each value that the slot held before.
 const reuse = 1 << 32

@@ -7,20 +7,24 @@
 // its process's reserve to itself gets all of it as a loan, and needs no interrupt until that has
 // been spent. Its refills from the loan are made as the run ends, for a whole block at once.
 
+import hint
 import masks
-import ./account { Grant, refill }
-import ./units { Ticks }
+import ./account { Grant, refill, refills_to_spend }
+import ./units { Ticks, max_ticks }
 
 const lanes = 64
-const idle = Int.max_value()
+
+// No run gets to this round, even after a core has brought it forward by all that it can count.
+const idle = 2 * max_ticks + 1
 
 pub type Round = Int where it >= 0
+type NearRound = Int where 0 <= it <= idle
 
 type Block {
-  alarm_at: [Round; lanes] = [idle; lanes],  // When its thread's next alarm is due.
-  runs_out: [Round; lanes] = [idle; lanes],  // When it first exceeds its allowance.
-  asks_at: [Round; lanes] = [idle; lanes],   // When it has spent its loan too.
-  share: [Ticks; lanes] = [0; lanes],        // The allowance that a refill gives it.
+  alarm_at: [Round; lanes] = [idle; lanes],      // When its thread's next alarm is due.
+  runs_out: [NearRound; lanes] = [idle; lanes],  // When it first exceeds its allowance.
+  asks_at: [Round; lanes] = [idle; lanes],       // When it has spent its loan too.
+  share: [Ticks; lanes] = [0; lanes],            // The allowance that a refill gives it.
 }
 
 pub type Timers {
@@ -100,6 +104,11 @@ pub simd fn Timers.find_due(self, round: Ticks, edit due: List<Size>) {
   }
 }
 
+// Returns how many more refills it takes to spend a core's loan.
+pub inline fn Timers.refills_left(self, core: Size) -> Int {
+  refills_to_spend(@asks_at(core) - @runs_out(core), @blocks[core / lanes].share[core % lanes])
+}
+
 // Makes a core's refills from its loan, up to this round, and returns how many there were.
 pub inline fn Timers.refill(edit self, core: Size, round: Int) -> Int {
   @blocks[core / lanes].refill(core % lanes, round)
@@ -110,15 +119,7 @@ pub simd fn Timers.refill_all(edit self, round: Ticks) -> Int {
   var refills = 0, lowest = idle
   for index in 0..@blocks.size {
     if @floors[index] <= round {
-      edit block = @blocks[index]
-      refills += block.refill_once(round)
-      var behind = masks.bitmask_x64(lane => block.runs_out[lane] <= round)
-      while behind != 0 {
-        refills += block.refill(masks.first_set_bit(behind), round)
-        behind = masks.clear_first_set_bit(behind)
-      }
-
-      @floors[index] = block.earliest()
+      @floors[index] = @blocks[index].refill_all(round, edit refills)
     }
 
     lowest = min(lowest, @floors[index])
@@ -129,8 +130,11 @@ pub simd fn Timers.refill_all(edit self, round: Ticks) -> Int {
 }
 
 inline fn Timers.lower_floors(edit self, core: Size, round: Int) {
-  @floors[core / lanes] = min(@floors[core / lanes], round)
-  @floor = min(@floor, round)
+  if round < @floors[core / lanes] {
+    hint.cold_path()
+    @floors[core / lanes] = round
+    @floor = min(@floor, round)
+  }
 }
 
 inline fn Block.refill(edit self, lane: Size, round: Int) -> Int {
@@ -140,23 +144,23 @@ inline fn Block.refill(edit self, lane: Size, round: Int) -> Int {
   refills
 }
 
-// Gives one refill to each core that has run out, which is all that most of them need.
-inline fn Block.refill_once(edit self, round: Ticks) -> Int {
-  refills = masks.bitmask_x64(lane => @runs_out[lane] <= round).count_ones()
+// Returns the block's new floor.
+inline fn Block.refill_all(edit self, round: Ticks, edit refills: Int) -> Int {
+  // One refill is all that most cores need.
+  refills += masks.bitmask_x64(lane => @runs_out[lane] <= round).count_ones()
   for lane in 0..lanes {
     runs_out = @runs_out[lane]
-    refilled = min(min(runs_out, round) + @share[lane] + 1, @asks_at[lane])
+    refilled = min(runs_out + @share[lane] + 1, @asks_at[lane])
     @runs_out[lane] = if runs_out <= round { refilled } else { runs_out }
   }
 
-  refills
-}
-
-inline fn Block.earliest(self) -> Int {
-  var earliest = idle
-  for lane in 0..lanes {
-    earliest = min(earliest, min(@alarm_at[lane], @runs_out[lane]))
+  var behind = masks.bitmask_x64(lane => @runs_out[lane] <= round)
+  while behind != 0 {
+    refills += @refill(masks.first_set_bit(behind), round)
+    behind = masks.clear_first_set_bit(behind)
   }
 
-  earliest
+  var floor = idle
+  for lane in 0..lanes { floor = min(floor, min(@alarm_at[lane], @runs_out[lane])) }
+  floor
 }
