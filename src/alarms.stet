@@ -101,6 +101,12 @@ pub fn Alarms.remove_all(edit self, edit queue: Queue) {
   while queue.root != no_slot { @remove(edit queue, queue.root) }
 }
 
+// Starts to load the alarms that `fire_due` will read.
+pub inline fn Alarms.prefetch(self, queue: Queue) {
+  @armed.prefetch(queue.root)
+  @armed.prefetch(@armed.at(queue.root).child)
+}
+
 // Fires every alarm in the queue whose deadline `used` has reached. Returns true if one was a
 // limit.
 pub inline fn Alarms.fire_due(edit self, edit queue: Queue, target: Target, used: Ticks) -> Bool {

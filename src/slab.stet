@@ -32,6 +32,8 @@ pub fn Slab.new(take placeholder: T) -> Slab<T> {
 
 pub inline fn Slab.at(self, slot: Slot) -> edit T { @values[slot] }
 
+pub inline fn Slab.prefetch(self, slot: Slot) { @values.prefetch(slot) }
+
 // Returns none if the id's value has been removed, or never existed.
 pub inline fn Slab.find(self, id: Id<T>) -> Slot? {
   slot = slot_of(id)

@@ -96,7 +96,7 @@ pub simd fn Timers.find_due(self, round: Ticks, edit due: List<Size>) {
   due.clear()
   for index, block in @blocks {
     if @floors[index] > round { continue }
-    var found = masks.bitmask_x64(lane => min(block.alarm_at[lane], block.asks_at[lane]) <= round)
+    var found = lanes_due(round, lane => min(block.alarm_at[lane], block.asks_at[lane]))
     while found != 0 {
       due.push(index * lanes + masks.first_set_bit(found))
       found = masks.clear_first_set_bit(found)
@@ -147,14 +147,14 @@ inline fn Block.refill(edit self, lane: Size, round: Int) -> Int {
 // Returns the block's new floor.
 inline fn Block.refill_all(edit self, round: Ticks, edit refills: Int) -> Int {
   // One refill is all that most cores need.
-  refills += masks.bitmask_x64(lane => @runs_out[lane] <= round).count_ones()
+  refills += lanes_due(round, lane => @runs_out[lane]).count_ones()
   for lane in 0..lanes {
     runs_out = @runs_out[lane]
     refilled = min(runs_out + @share[lane] + 1, @asks_at[lane])
     @runs_out[lane] = if runs_out <= round { refilled } else { runs_out }
   }
 
-  var behind = masks.bitmask_x64(lane => @runs_out[lane] <= round)
+  var behind = lanes_due(round, lane => @runs_out[lane])
   while behind != 0 {
     refills += @refill(masks.first_set_bit(behind), round)
     behind = masks.clear_first_set_bit(behind)
@@ -163,4 +163,19 @@ inline fn Block.refill_all(edit self, round: Ticks, edit refills: Int) -> Int {
   var floor = idle
   for lane in 0..lanes { floor = min(floor, min(@alarm_at[lane], @runs_out[lane])) }
   floor
+}
+
+// Returns a bit for each lane whose time is in or before this round. With lanes this wide, going by
+// columns takes half the instructions of `masks.bitmask_x64`.
+inline fn lanes_due(round: Ticks, time_of: fn(masks.Lane64) -> Int) -> u64 {
+  var columns = [u64(0); 8], due: u64 = 0
+  for row in 0..8 {
+    bit = u64(1) << (8 * row)
+    for column in 0..8 {
+      columns[column] |= if time_of(8 * row + column) <= round { bit } else { 0 }
+    }
+  }
+
+  for column in 0..8 { due |= columns[column] <<% column }
+  due
 }
