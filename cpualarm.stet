@@ -14,7 +14,7 @@ import ./src/alarms { Alarms, Owner, Queue }
 import ./src/gang { Gang }
 import ./src/rounds { Instant, Rounds }
 import ./src/schedule { Schedule }
-import ./src/slab { Slab, Slot, Tagged, no_slot }
+import ./src/slab { Slab, Slot, Tagged, Vacancy, no_slot }
 import ./src/timers { Timers }
 import ./src/units
 
@@ -93,14 +93,18 @@ pub type Thread {
 
 type ThreadState = asleep | running | stopped
 
-pub Process is Tagged {
+Process is Tagged {
   fn get_tag(self) -> u32 { @tag }
   fn set_tag(edit self, tag: u32) { @tag = tag }
+  fn get_vacancy(self) -> Vacancy { Vacancy { slot: @last_thread, tag: u32(@first_core) } }
+  fn set_vacancy(edit self, free: Vacancy) { (@last_thread, @first_core) = (free.slot, free.tag) }
 }
 
-pub Thread is Tagged {
+Thread is Tagged {
   fn get_tag(self) -> u32 { @tag }
   fn set_tag(edit self, tag: u32) { @tag = tag }
+  fn get_vacancy(self) -> Vacancy { Vacancy { slot: @next, tag: @previous } }
+  fn set_vacancy(edit self, free: Vacancy) { (@next, @previous) = (free.slot, free.tag) }
 }
 
 type Core {

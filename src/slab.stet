@@ -10,16 +10,20 @@ pub type Slot = u32
 // This slot holds a placeholder, so that an empty link can be followed without a branch.
 pub const no_slot: Slot = 0
 
-// A tag is how many values a slot has held, counting this one, or 0 if the slot is free.
+// A free slot, and the tag that its next value will get.
+pub data Vacancy { slot: Slot, tag: u32 }
+
 pub trait Tagged {
+  // A tag is how many values a slot has held, counting this one, or 0 if the slot is free.
   get_tag(self) -> u32
   set_tag(edit self, tag: u32)
+
+  // A value that has been removed keeps the next vacancy, in any two fields that it likes.
+  get_vacancy(self) -> Vacancy
+  set_vacancy(edit self, vacancy: Vacancy)
 }
 
-pub type Slab<T: Tagged + Plain> {
-  values: List<T>,
-  free: List<Id<T>>,  // The next id of each free slot.
-} where values.size <= 1 << 32
+pub type Slab<T: Tagged + Plain> { values: List<T>, vacancy: Vacancy } where values.size <= 1 << 32
 
 // An id's number is the slot less one, plus this for each value that the slot held before.
 const reuse = 1 << 32
@@ -27,7 +31,7 @@ const reuse = 1 << 32
 pub fn Slab.new(take placeholder: T) -> Slab<T> {
   var values = List<T>()
   values.push(placeholder)
-  Slab { values, free: [] }
+  Slab { values, vacancy: Vacancy { slot: no_slot, tag: 0 } }
 }
 
 pub inline fn Slab.at(self, slot: Slot) -> edit T { @values[slot] }
@@ -45,24 +49,28 @@ pub inline fn Slab.id_at(self, slot: Slot) -> Id<T> {
 }
 
 pub inline fn Slab.add(edit self, take value: T) -> Slot {
-  id = @free.pop() else {
+  (slot, tag) = (@vacancy.slot, @vacancy.tag)
+  if slot == no_slot {
     value.set_tag(1)
     @values.push(value)
     return Slot(@values.size - 1)
   }
 
-  value.set_tag(u32(tag_of(id)))
-  @values[slot_of(id)] = value
-  Slot(slot_of(id))
+  @vacancy = @values[slot].get_vacancy()
+  value.set_tag(tag)
+  @values[slot] = value
+  slot
 }
 
 pub inline fn Slab.remove(edit self, slot: Slot) {
-  // A slot that has used up its tags is retired, so that no id is given out twice.
-  if @values[slot].get_tag() < u32.max_value() {
-    @free.push(Id.from_number(@id_at(slot).number() + reuse))
-  }
-
+  tag = @values[slot].get_tag()
   @values[slot].set_tag(0)
+
+  // A slot that has used up its tags is retired, so that no id is given out twice.
+  if tag < u32.max_value() {
+    @values[slot].set_vacancy(@vacancy)
+    @vacancy = Vacancy { slot, tag: tag + 1 }
+  }
 }
 
 fn slot_of<T>(id: Id<T>) -> Int { Int(id.number() % reuse) + 1 }

@@ -1,10 +1,12 @@
 import idmap { IdMap }
 
-type Item { number: Int, tag: u32 = 0 }
+type Item { number: Int, tag: u32 = 0, link: (u32, u32) = (0, 0) }
 
 Item is Tagged {
   fn get_tag(self) -> u32 { @tag }
   fn set_tag(edit self, tag: u32) { @tag = tag }
+  fn get_vacancy(self) -> Vacancy { Vacancy { slot: @link.0, tag: @link.1 } }
+  fn set_vacancy(edit self, free: Vacancy) { (@link.0, @link.1) = (free.slot, free.tag) }
 }
 
 test "a slab gives out an IdMap's ids, and finds the same values by them" (picks: List<u8?>) {
