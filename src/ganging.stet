@@ -5,10 +5,10 @@
 
 part of cpualarm
 
-// Says whether a process will make enough refills in this many rounds to pay for forming a gang,
-// which takes time for each core. That's never so on one core.
+// Says whether a process will make enough refills in this many rounds to pay for forming a gang.
+// That takes a few in all, and at least one for every two cores. One core never forms a gang.
 inline fn is_worth_a_gang(account: Account, rounds: Ticks) -> Bool {
-  (min(Int(account.running), 16) - 1) * rounds > 2 * account.share
+  (min(Int(account.running), 5) - 1) * rounds > 2 * account.share
 }
 
 // Returns the instant of the gang's first sum.

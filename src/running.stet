@@ -39,7 +39,7 @@ fn Kernel.run_to_first_firing(edit self, last_round: Ticks) {
     end = min(last_round, max(end + (end - start), @timers.floor))
   }
 
-  @lookahead += (@rounds.current - start) / 4 - @lookahead / 8
+  @lookahead = @lookahead / 2 + (@rounds.current - start)
 }
 
 inline fn Kernel.run_together(edit self, last_round: Ticks, ends_at_firing: Bool) {
