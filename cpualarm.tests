@@ -54,6 +54,7 @@ test "a core runs one thread, and a thread runs on one core" {
   expect kernel.wake(other, 0) fails :core_busy
   expect kernel.wake(threads[0], 1) fails :already_running
   expect kernel.wake(other, each(-1, 2)) fails :no_such_core
+  expect kernel.thread_on(each(-1, 2)) fails :no_such_core
   expect kernel.run_core(each(-1, 2), 1) fails :no_such_core
 }
 

@@ -28,10 +28,18 @@ pub type Account {
 // What a core may use without coming back to the account.
 pub data Grant { allowance: Ticks, loan: Budget, share: Ticks }
 
-pub fn Account.new() -> Account { Account {} }
+pub fn Account.new() -> Account {
+  claim result.banked == 0 and result.running == 0 and not result.has_ceiling()
+
+  Account {}
+}
 
 // Brings the process onto a core. Any other core has to have given back its loan.
 pub inline fn Account.join(edit self) -> Grant {
+  claim @banked == old @banked and @running == old @running + 1 and @has_same_split(old self)
+  claim if @has_ceiling() { @reserve + result.ticks() == old @reserve }
+  claim @allows(result)
+
   @running += 1
   grant = @draw()
   if @share == unlimited { Grant { ..grant, allowance: unlimited } } else { grant }
@@ -39,6 +47,11 @@ pub inline fn Account.join(edit self) -> Grant {
 
 // Takes the process off a core, and banks its ticks there.
 pub inline fn Account.leave(edit self, spent: Int, unused: Int) {
+  claim @banked == old @banked + spent
+    and @running == old @running - 1
+    and @has_same_split(old self)
+  claim if @has_ceiling() { @reserve == old @reserve + unused }
+
   @running -= 1
   @banked += spent
   if @share != unlimited { @give_back(unused) }
@@ -47,18 +60,26 @@ pub inline fn Account.leave(edit self, spent: Int, unused: Int) {
 // Refills a core that has just run out, and has no loan.
 pub inline fn Account.renew(edit self) -> Grant {
   require @reserve > 0
+  claim self == Account { ..old self, reserve: @reserve }
+  claim @reserve + 1 + result.ticks() == old @reserve and @allows(result)
 
   @reserve -= 1  // This pays for the tick that went past the allowance.
   @draw()
 }
 
 pub inline fn Account.lend(edit self) -> Budget {
+  claim result == old @reserve and self == Account { ..old self, reserve: 0 }
+
   loan = @reserve
   @reserve = 0
   loan
 }
 
-pub inline fn Account.give_back(edit self, unused: Int) { @reserve += unused }
+pub inline fn Account.give_back(edit self, unused: Int) {
+  claim @reserve == old @reserve + unused and self == Account { ..old self, reserve: @reserve }
+
+  @reserve += unused
+}
 
 // Returns a new grant for each of the process's cores, so that one of them comes back no later than
 // `tolerance` after the deadline.
@@ -69,6 +90,13 @@ pub inline fn Account.split(
   tolerance: Ticks,
 ) -> Grant {
   require total < deadline
+  claim @banked == old @banked and @running == old @running and @allows(result)
+  claim if deadline <= total + max_ticks {
+    budget = deadline + tolerance - 1 - total
+    @has_ceiling()
+      and @reserve + @running * result.ticks() == budget
+      and 2 * @running * result.allowance <= budget
+  }
 
   // The width never shrinks. If it did, threads that sleep and wake together would empty the
   // reserve each time they woke, without having used any of it.
@@ -87,6 +115,9 @@ pub inline fn Account.split(
 // Returns how many refills a core needs once it's `over` its allowance by so many ticks, and how
 // much they draw from `funds`. Each also pays for the tick that went past the allowance before it.
 pub inline fn refill(over: Int, funds: Int, share: Ticks) -> (Int, Int) {
+  // It covers the ticks if the funds can, and leaves the core with no more than its share.
+  claim if over >= 0 and funds >= 0 { min(over, funds) <= result.1 <= min(over + share, funds) }
+
   refills = refills_to_spend(min(over, funds), share)
   (refills, min(refills * (share + 1), funds))
 }
@@ -103,3 +134,15 @@ inline fn Account.grant(edit self, allowance: Ticks) -> Grant {
   loan = if @running == 1 { @lend() } else { 0 }
   Grant { allowance, loan, share: @share }
 }
+
+spec fn Account.has_ceiling(self) -> Bool { @share != unlimited }
+
+spec fn Account.has_same_split(self, other: Account) -> Bool {
+  @share == other.share and @width == other.width
+}
+
+spec fn Account.allows(self, grant: Grant) -> Bool {
+  grant.allowance <= @share and grant.share == @share and (grant.loan == 0 or @running == 1)
+}
+
+spec fn Grant.ticks(self) -> Int { @allowance + @loan }

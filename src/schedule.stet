@@ -8,7 +8,7 @@ pub type Schedule {
 }
 
 pub fn Schedule.new(used: Ticks, after: Amount, period: Amount?) -> Schedule {
-  tested claim result.deadline == used + after and result.period == (period else 0)
+  claim result.deadline == used + after and result.period == (period else 0)
 
   Schedule { deadline: used + after, period: period else 0 }
 }
@@ -16,7 +16,7 @@ pub fn Schedule.new(used: Ticks, after: Amount, period: Amount?) -> Schedule {
 pub fn Schedule.empty() -> Schedule { Schedule { deadline: no_deadline, period: 0 } }
 
 pub fn Schedule.is_due(self, used: Int) -> Bool {
-  tested claim result == (@expiries(used) > 0)
+  claim result == (@expiries(used) > 0)
 
   @deadline <= used
 }
@@ -24,11 +24,11 @@ pub fn Schedule.is_due(self, used: Int) -> Bool {
 // Returns how many expiries haven't been reported yet, and counts them as reported.
 pub inline fn Schedule.catch_up(edit self, used: Ticks) -> Int {
   require @is_due(used)
-  tested claim result >= 1 and result == (old self).expiries(used)
+  claim result >= 1 and result == (old self).expiries(used)
 
   // It isn't early, it won't fire again for the same time, and it doesn't skip a period or drift.
-  tested claim old @deadline <= used < @deadline and @period == old @period
-  tested claim if @period == 0 {
+  claim old @deadline <= used < @deadline and @period == old @period
+  claim if @period == 0 {
     @deadline == no_deadline
   } else {
     @deadline <= used + @period and @deadline == old @deadline + result * @period
