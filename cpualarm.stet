@@ -6,7 +6,6 @@ pub module
 
 part src/checking, src/ganging, src/running, src/switching
 
-import hint
 import idmap { Id }
 import ./src/account { Account, Grant, refills_to_spend }
 import ./src/agenda { Agenda }

@@ -2,7 +2,6 @@
 //
 // Most are known as the run starts, and are sorted once. Only those that turn up later need a heap.
 
-import hint
 import sorted/numbers
 import ./rounds { Instant }
 
@@ -60,10 +59,7 @@ pub inline fn Agenda.pop_after(edit self, now: Instant) -> Instant? {
   }
 }
 
-fn Agenda.add_later(edit self, instant: Instant) {
-  hint.no_inline()
-  @later.push(instant, (a, b) => a < b)
-}
+fn Agenda.add_later(edit self, instant: Instant) { @later.push(instant, (a, b) => a < b) }
 
 // Places each of the first `size` instants by counting those before it, which takes no branches.
 // Equal ones share a place, and leave zeros after it for `pop_after` to skip.

@@ -6,7 +6,6 @@ part of cpualarm
 // Runs one core through its interrupts. No other core can draw on its process's reserve meanwhile,
 // so it borrows all of that.
 fn Kernel.run_alone(edit self, core: Size, ticks: Ticks) {
-  hint.no_inline()
   var left = ticks
   while left > 0 and @cores[core].thread != no_slot {
     @lend_reserve(core)
@@ -122,7 +121,6 @@ inline fn Kernel.visit_account(edit self, core: Size) {
 }
 
 fn Kernel.stop_thread(edit self, slot: Slot, core: Size) {
-  hint.no_inline()
   if @threads.at(slot).state is :running {
     if @cores[core].gang is some(gang) { @disband(gang) }
     @refills += @timers.refill(core, @rounds.current)

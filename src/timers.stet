@@ -7,7 +7,6 @@
 // its process's reserve to itself gets all of it as a loan, and needs no interrupt until that has
 // been spent. Its refills from the loan are made as the run ends, for a whole block at once.
 
-import hint
 import masks
 import ./account { Grant, refill, refills_to_spend }
 import ./units { Ticks, max_ticks }
@@ -131,7 +130,6 @@ pub simd fn Timers.refill_all(edit self, round: Ticks) -> Int {
 
 inline fn Timers.lower_floors(edit self, core: Size, round: Int) {
   if round < @floors[core / lanes] {
-    hint.cold_path()
     @floors[core / lanes] = round
     @floor = min(@floor, round)
   }
