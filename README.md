@@ -59,27 +59,32 @@ A tick only moves its own core's counter. At each sum, half the time that's left
 
 So an alarm takes at worst about 2 + log2(amount / (tolerance + 1)) sums, including the one that sets it, and usually two or three if its cores run evenly. A process that spreads onto more cores than before can take extra ones.
 
-bench/main.stet measured these, with an alarm every million ticks and a tolerance of 10,000:
+## Speed
+bench/server.stet is a busy reporting server, with 2,000 jobs on 256 cores. Its 50 million sleeps and wakes, with 16 million firings, take 6 to 7 seconds and 1.6 MB, including its own scheduler.
+
+bench/main.stet times simpler and more unusual loads. These have an alarm every million ticks and a tolerance of 10,000:
 
 | | 4 cores | 1,024 cores |
 |-|-:|-:|
 | Sums in 200 million ticks | 200 | 353 |
 | A tick by `run_core` | 3 ns | 3 ns |
-| A tick, if each one took a sum | 10 ns | 46 ns |
-| A short run, a sleep and a wake | 37 ns | 53 ns |
+| A tick, if each one took a sum | 9 ns | 39 ns |
+| A short run, a sleep and a wake | 28 ns | 30 ns |
 
-A run's cost follows its interrupts and not its ticks, so a tiny period with no tolerance makes a long run slow.
+A run's cost follows its sums and firings, and not its ticks, so a tiny period with no tolerance makes a long run slow. Most refills aren't simulated one by one, though `refills` counts them all. src/timers.stet explains how for a process on one core, and src/gang.stet for one on several.
 
 ## What's proved, and what's tested
 Proved of one alarm's schedule (src/schedule.stet), given the time used:
 - It's due exactly when its amount, or another whole period, has been used.
 - Each time it fires, the count that it reports brings its firings plus overruns to the whole periods consumed.
 
-Proved of one process's account (src/account.stet), given cores' counters that only go up:
-- Coming onto a core, leaving one and refilling an allowance don't change its total.
-- While no core has run out of its allowance, the total is below the deadline plus the tolerance.
-- When the reserve is empty, at most half of the last split's time is left, unless the process is on more cores than at any earlier split.
+Proved of each call on one process's account (src/account.stet), while it has an alarm:
+- A split shares out exactly the time that's left below the deadline plus the tolerance, and no more than half of it as allowances.
+- Whatever a core gets as it joins or is refilled comes out of the reserve, and whatever it gives back goes into it.
+- The ticks that a core reports as it leaves are banked once, and no other call changes the banked time.
 
-The kernel that joins those parts is only tested: raising interrupts, finding the next deadline, collecting firings and overruns, thread totals, exits and limits. So the rules in NOTES.md, from end to end, are tested and not proved. tests/model.tests checks the first five after every step of random schedules, against a model that counts each tick, and tests/sums.tests checks the sixth.
+The kernel that joins those parts is only tested: keeping each core's allowance, adding up totals, ordering interrupts, making refills in bulk, finding the next deadline, collecting firings and overruns, exits and limits. So the rules in NOTES.md, from end to end, are tested and not proved. tests/model.tests checks the first five after every step of random schedules, against a model that counts each tick, and tests/sums.tests checks the sixth.
+
+tests/plain is a slower kernel that takes one interrupt at a time, and tests/same.tests checks that the package gives all the same answers on random calls. Three things are proved of that kernel's account alone: that moving between cores keeps its total, that no deadline passes its tolerance unnoticed, and that a sum halves the time left unless the process has spread to more cores.
 
 Overflow, indexes and the conditions that the proved parts put on their callers are checked at run time.

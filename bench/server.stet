@@ -10,7 +10,7 @@ const job_count = 2000
 const watchdog_ticks = 50_000
 
 // A job finishes at the first alarm that finds its work done, unless its limit stops it first.
-type Job { process: ProcessId, work: Int, exits_left: Int }
+type Job { work: Int, exits_left: Int }
 
 type Worker { thread: ThreadId, process: ProcessId, watchdog: AlarmId?, is_in_wide_job: Bool }
 
@@ -83,11 +83,7 @@ fn Server.start_job(edit self) {
 
   is_wide = @rng.below(50) == 0
   threads = if is_wide { @rng.between(64, 256) } else { @rng.between(1, 8) }
-  @jobs[process] = Job {
-    process,
-    work: @rng.between(limit / 4, 2 * limit),
-    exits_left: threads - 1,
-  }
+  @jobs[process] = Job { work: @rng.between(limit / 4, 2 * limit), exits_left: threads - 1 }
 
   first_core = @rng.below(cores)
   for index in 0..threads {

@@ -39,6 +39,9 @@ Alarm is Tagged {
 // The alarms on one thread or process, as a pairing heap in order of deadline and serial.
 pub type Queue { root: Slot }
 
+// The list of firings starts with this much room, so that it seldom has to grow.
+const usual_firings = 32
+
 pub type Alarms {
   armed: Slab<Alarm>,
   pending: List<Firing> = [],
@@ -125,7 +128,7 @@ pub inline fn Alarms.fire_due(edit self, edit queue: Queue, target: Target, used
       @pending[position].overruns += expiries
     } else {
       alarm.last_firing = @taken +% u32(@pending.size)
-      if @pending.is_empty() { @pending.reserve(32) }
+      if @pending.is_empty() { @pending.reserve(usual_firings) }
       @pending.push(Firing { alarm: id, target, action, due, used, overruns: expiries - 1 })
     }
 
