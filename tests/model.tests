@@ -27,6 +27,7 @@ type World {
   used: Map<Target, Int> = Map(),
   stopped: Set<Target> = Set(),
   alarms: Map<AlarmId, PlainAlarm> = Map(),
+  waiting: List<Firing> = [],  // The firings that have been judged, but not taken.
 }
 
 test "the kernel keeps every rule, whatever its threads do" (
@@ -41,9 +42,11 @@ test "the kernel keeps every rule, whatever its threads do" (
     running: List.filled(cores, none),
   }
 
+  steps_per_take = [1, 4, 40][world.rng.below(3)]
   for _ in 0..500 {
     world.step()
-    world.judge(world.kernel.take_firings())
+    world.judge(world.peek_firings())
+    if world.rng.below(steps_per_take) == 0 { world.take_firings() }
   }
 }
 
@@ -111,8 +114,8 @@ fn World.run(edit self) {
     }
   }
 
-  firings = @kernel.take_firings()
-  stops = firings.filter(firing => firing.action is :stop)
+  firings = @peek_firings()
+  stops = firings[@waiting.size..].filter(firing => firing.action is :stop)
   for _ in 0..ticks {
     for core in cores { @tick(core, stops) }
   }
@@ -185,8 +188,27 @@ fn World.allowed_lag(self, target: Target) -> Int {
   if @running.any(on => on is some(thread) and @owners[thread] == process) { @tolerance } else { 0 }
 }
 
+// Returns the firings that are waiting, and leaves them there.
+fn World.peek_firings(self) -> List<Firing> {
+  var twin = copy @kernel
+  twin.take_firings()
+}
+
+fn World.take_firings(edit self) {
+  expect @kernel.take_firings() == @waiting.take()
+  expect @peek_firings().is_empty()
+}
+
 fn World.judge(edit self, firings: [Firing]) {
-  for firing in firings {
+  // A firing that waits keeps its place, and only gains overruns. Its alarm makes no other.
+  expect Set.of(firings.map(firing => firing.alarm)).size == firings.size
+  for place, before in @waiting {
+    gained = firings[place].overruns - before.overruns
+    expect gained >= 0 and before == Firing { ..firings[place], overruns: before.overruns }
+    if gained > 0 { @alarms[before.alarm].reported += gained }
+  }
+
+  for firing in firings[@waiting.size..] {
     edit alarm = @alarms[firing.alarm]
     expect firing.target == alarm.target and firing.action == alarm.action
     expect firing.due == alarm.first + alarm.reported * (alarm.period else 0)
@@ -201,6 +223,7 @@ fn World.judge(edit self, firings: [Firing]) {
     }
   }
 
+  @waiting = copy firings
   for _, alarm in @alarms {
     used = @used[alarm.target]
     expect alarm.reported <= alarm.expiries(used)
@@ -213,14 +236,14 @@ fn World.judge(edit self, firings: [Firing]) {
 }
 
 fn World.expect_checked(edit self, target: Target) {
-  @judge(@kernel.take_firings())
+  @judge(@peek_firings())
   for _, alarm in @alarms {
     if alarm.target == target { expect alarm.reported == alarm.expiries(@used[target]) }
   }
 }
 
 fn World.expect_ended(edit self, targets: [Target]) {
-  @judge(@kernel.take_firings())
+  @judge(@peek_firings())
   for id, alarm in @alarms {
     if targets.has(alarm.target) { expect not @kernel.cancel(id) }
   }
