@@ -10,7 +10,14 @@ import random { Rng }
 type Cores = Int where 1 <= it <= 9
 type Tolerance = Int where 0 <= it <= 60
 
-type PlainAlarm { target: Target, action: Action, first: Int, period: Int?, reported: Int = 0 }
+type PlainAlarm {
+  target: Target,
+  action: Action,
+  first: Int,
+  period: Int?,
+  serial: Int,
+  reported: Int = 0,
+}
 
 fn PlainAlarm.expiries(self, used: Int) -> Int {
   if used < @first { return 0 }
@@ -27,6 +34,7 @@ type World {
   used: Map<Target, Int> = Map(),
   stopped: Set<Target> = Set(),
   alarms: Map<AlarmId, PlainAlarm> = Map(),
+  alarms_set: Int = 0,
   waiting: List<Firing> = [],  // The firings that have been judged, but not taken.
 }
 
@@ -103,33 +111,52 @@ fn World.sleep(edit self, thread: ThreadId) {
 }
 
 fn World.run(edit self) {
-  var ticks = @rng.below(if @rng.below(4) == 0 { 100 } else { 5 })
-  var cores = List.filled_by(@running.size, core => core)
+  ticks = @rng.below(if @rng.below(4) == 0 { 100 } else { 5 })
+  all_cores = List.filled_by(@running.size, core => core)
   match @rng.below(4) {
-    0 => @kernel.run(ticks)
-    1 => ticks = @kernel.run_until_firing(ticks)
+    0 => {
+      @kernel.run(ticks)
+      @follow_run(all_cores, ticks)
+    }
+    1 => {
+      was_waiting = not @waiting.is_empty()
+      ran = @kernel.run_until_firing(ticks)
+      first_firing = @follow_run(all_cores, ran)
+      expect ran <= ticks and ran == if was_waiting { 0 } else { first_firing else ticks }
+    }
     else => {
-      cores = [@rng.below(cores.size)]
-      @kernel.run_core(cores[0], ticks)
+      core = @rng.below(@running.size)
+      @kernel.run_core(core, ticks)
+      @follow_run([core], ticks)
+    }
+  }
+}
+
+// Counts each tick of a run that the kernel has made. Returns the round of its first new firing.
+fn World.follow_run(edit self, cores: [Int], rounds: Int) -> ignorable Int? {
+  firings = @peek_firings()
+  fresh = firings[@waiting.size..]
+  stops = Set.of(fresh.filter(firing => firing.action is :stop).map(time_of))
+  var reached = Map<(Target, Int), (Int, Int)>()  // The round and the core of each target's ticks.
+  for round in 1..=rounds {
+    for core in cores {
+      thread = @running[core] else continue
+      for target in @charged_for(thread) {
+        @used[target] += 1
+        reached[(target, @used[target])] = (round, core)
+        if stops.has((target, @used[target])) { @take_off_cores(target) }
+      }
     }
   }
 
-  firings = @peek_firings()
-  stops = firings[@waiting.size..].filter(firing => firing.action is :stop)
-  for _ in 0..ticks {
-    for core in cores { @tick(core, stops) }
-  }
-
+  // The firings are in the order of their ticks, and on one tick a thread's come first.
+  order = fresh.map(firing => (reached[time_of(firing)], firing.target is :process(_)))
+  expect order.is_sorted()
   @judge(firings)
+  fresh.first().map(firing => reached[time_of(firing)].0)
 }
 
-fn World.tick(edit self, core: Int, stops: [Firing]) {
-  thread = @running[core] else return
-  for target in @charged_for(thread) { @used[target] += 1 }
-  for stop in stops {
-    if @used[stop.target] == stop.used { @take_off_cores(stop.target) }
-  }
-}
+fn time_of(firing: Firing) -> (Target, Int) { (firing.target, firing.used) }
 
 fn World.set_alarm(edit self, target: Target) {
   after = 1 + @rng.below(if @rng.below(2) == 0 { 1000 } else { 20 })
@@ -140,7 +167,9 @@ fn World.set_alarm(edit self, target: Target) {
     :notify => @kernel.set_alarm(target, after, period)
   }
 
-  @alarms[id] = PlainAlarm { target, action, first: @used[target] + after, period }
+  first = @used[target] + after
+  @alarms[id] = PlainAlarm { target, action, first, period, serial: @alarms_set }
+  @alarms_set += 1
   @expect_checked(target)
 }
 
@@ -208,7 +237,13 @@ fn World.judge(edit self, firings: [Firing]) {
     if gained > 0 { @alarms[before.alarm].reported += gained }
   }
 
-  for firing in firings[@waiting.size..] {
+  // A target's alarms fire by deadline, and then in the order they were set.
+  fresh = firings[@waiting.size..]
+  for _, own in fresh.group_by(firing => firing.target) {
+    expect own.map(firing => (firing.due, @alarms[firing.alarm].serial)).is_sorted()
+  }
+
+  for firing in fresh {
     edit alarm = @alarms[firing.alarm]
     expect firing.target == alarm.target and firing.action == alarm.action
     expect firing.due == alarm.first + alarm.reported * (alarm.period else 0)
