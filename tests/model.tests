@@ -27,6 +27,7 @@ fn PlainAlarm.expiries(self, used: Int) -> Int {
 type World {
   kernel: Kernel,
   rng: Rng,
+  jobs: Int,
   tolerance: Int,
   running: List<ThreadId?>,
   processes: List<ProcessId> = [],
@@ -43,32 +44,69 @@ test "the kernel keeps every rule, whatever its threads do" (
   cores: Cores,
   tolerance: Tolerance,
 ) {
-  var world = World {
-    kernel: Kernel.new(cores, tolerance),
-    rng: random.new(seed),
-    tolerance,
-    running: List.filled(cores, none),
+  var world = World.new(random.new(seed), cores, jobs: 2, tolerance)
+  world.play(steps: 500)
+}
+
+// The timers come in blocks of 64 cores, and an instant has another bit after each power of two.
+const edge_sizes = [16, 17, 63, 64, 65, 128, 129, 257]
+
+test "it keeps them on many busy cores, with wide jobs or many narrow ones" (seed: u32) {
+  set_time_limit(120s)
+  var rng = random.new(seed)
+  cores = edge_sizes.get(rng.below(2 * edge_sizes.size)) else rng.between(10, 300)
+  jobs = min(cores, 1 << rng.below(9))
+  tolerance = [0, rng.below(10), rng.below(20 * cores / jobs)][rng.below(3)]
+  var world = World.new(rng, cores, jobs, tolerance)
+  for _ in 0..4 {
+    world.fill_idle_cores()
+    world.play(steps: 20)
+  }
+}
+
+fn World.new(take rng: Rng, cores: Int, jobs: Int, tolerance: Int) -> World {
+  kernel = Kernel.new(cores, tolerance)
+  World { kernel, rng, jobs, tolerance, running: List.filled(cores, none) }
+}
+
+fn World.play(edit self, steps: Int) {
+  steps_per_take = [1, 4, 40][@rng.below(3)]
+  for _ in 0..steps {
+    @step()
+    @judge(@peek_firings())
+    if @rng.below(steps_per_take) == 0 { @take_firings() }
+  }
+}
+
+// This only sets alarms on targets that haven't run, so it has no firings to judge.
+fn World.fill_idle_cores(edit self) {
+  while @processes.size < @jobs {
+    process = @spawn_process()
+    for _ in 0..@rng.below(4) { @set_alarm(:process(process)) }
   }
 
-  steps_per_take = [1, 4, 40][world.rng.below(3)]
-  for _ in 0..500 {
-    world.step()
-    world.judge(world.peek_firings())
-    if world.rng.below(steps_per_take) == 0 { world.take_firings() }
+  for core in 0..@running.size {
+    if @running[core] is not none { continue }
+    thread = @spawn_thread()
+    if @rng.below(4) == 0 { @set_alarm(:thread(thread)) }
+    @wake(thread, core)
   }
 }
 
 fn World.step(edit self) {
-  if @processes.size < 2 { return @spawn_process() }
-  if @owners.size < @running.size + 2 { return @spawn_thread() }
+  while @processes.size < @jobs { @spawn_process() }
+  while @owners.size < @running.size + 2 { @spawn_thread() }
   thread = @owners.key_at(@rng.below(@owners.size))
   process = @owners[thread]
   target: Target = if @rng.below(4) == 0 { :thread(thread) } else { :process(process) }
   match @rng.below(100) {
-    0..=34 => @wake(thread)
+    0..=34 => @wake(thread, @rng.below(@running.size))
     35..=74 => @run()
     75..=84 => @sleep(thread)
-    85..=91 => @set_alarm(target)
+    85..=91 => {
+      @set_alarm(target)
+      @expect_checked(target)
+    }
     92..=93 => @cancel()
     94..=95 => @check(target)
     96..=98 => @exit_thread(thread)
@@ -76,21 +114,22 @@ fn World.step(edit self) {
   }
 }
 
-fn World.spawn_process(edit self) {
+fn World.spawn_process(edit self) -> ignorable ProcessId {
   process = @kernel.spawn_process()
   @processes.push(process)
   @used[:process(process)] = 0
+  process
 }
 
-fn World.spawn_thread(edit self) {
+fn World.spawn_thread(edit self) -> ignorable ThreadId {
   process = @processes[@rng.below(@processes.size)]
   thread = @kernel.spawn_thread(process)
   @owners[thread] = process
   @used[:thread(thread)] = 0
+  thread
 }
 
-fn World.wake(edit self, thread: ThreadId) {
-  core = @rng.below(@running.size)
+fn World.wake(edit self, thread: ThreadId, core: Int) {
   if @charged_for(thread).any(target => @stopped.has(target)) {
     expect @kernel.wake(thread, core) fails :stopped
   } else if @running.has(thread) {
@@ -159,7 +198,8 @@ fn World.follow_run(edit self, cores: [Int], rounds: Int) -> ignorable Int? {
 fn time_of(firing: Firing) -> (Target, Int) { (firing.target, firing.used) }
 
 fn World.set_alarm(edit self, target: Target) {
-  after = 1 + @rng.below(if @rng.below(2) == 0 { 1000 } else { 20 })
+  width = if target is :thread(_) { 1 } else { @running.size.ceil_div(@jobs) }
+  after = 1 + @rng.below([20, 1000, 100 * width][@rng.below(3)])
   action: Action = if @rng.below(8) == 0 { :stop } else { :notify }
   period: Int? = if action is :notify and @rng.below(2) == 0 { 1 + @rng.below(after) } else { none }
   id = match action {
@@ -170,7 +210,6 @@ fn World.set_alarm(edit self, target: Target) {
   first = @used[target] + after
   @alarms[id] = PlainAlarm { target, action, first, period, serial: @alarms_set }
   @alarms_set += 1
-  @expect_checked(target)
 }
 
 fn World.cancel(edit self) {
