@@ -1,7 +1,7 @@
 // Checks that sums stay rare on schedules that are far too long to count a tick at a time.
 
-import cpualarm { Kernel, ThreadId }
-import random
+import cpualarm { Kernel, ProcessId, ThreadId }
+import random { Rng }
 
 type Cores = Int where 1 <= it <= 128
 type Bits = Int where 0 <= it <= 44
@@ -35,6 +35,125 @@ test "an alarm takes a sum for each halving, however its threads sleep and wake"
   expect kernel.used(:process(job)) >= amount
 
   // One sum sets the limit and one fires it.
-  halvings = u64(amount / (Int(tolerance) + 1)).bit_width()
-  expect kernel.sums <= 2 + halvings
+  expect kernel.sums <= 2 + halvings(amount, tolerance)
+}
+
+test "each period of a repeating alarm takes a sum for each halving, whatever runs the cores" (
+  seed: u32,
+  cores: Cores,
+  period_bits: Bits,
+  tolerance: u16,
+  driver: Driver,
+) {
+  var job = Job.new(seed, cores, tolerance, driver)
+  job.spread_to(cores)
+  period = 1 + job.rng.below(1 << period_bits)
+  job.kernel.set_alarm(:process(job.process), period, period)
+
+  busy = 1 + job.rng.below(cores)
+  var periods = 0
+  while job.used < 8 * (period + tolerance) {
+    job.step(busy, longest: (period + tolerance) / 20)
+    periods += job.kernel.take_firings().sum(firing => 1 + firing.overruns)
+    expect (job.used - tolerance) / period <= periods <= job.used / period
+    expect job.kernel.sums <= (periods + 1) * (1 + halvings(period, tolerance))
+  }
+}
+
+test "a process that spreads takes one more sum for each doubling of its cores" (
+  seed: u32,
+  cores: Cores,
+  amount_bits: Bits,
+  tolerance: u16,
+  driver: Driver,
+) {
+  var job = Job.new(seed, cores, tolerance, driver)
+  first_width = min(cores, job.rng.below(4))
+  job.spread_to(first_width)
+  amount = 1 + job.rng.below(1 << amount_bits)
+  job.kernel.set_alarm(:process(job.process), amount)
+
+  // After each sum, new threads draw on the reserve, and then use little of what they drew.
+  growth = 1 + job.rng.below(4)
+  var sums = job.kernel.sums - 1
+  while job.kernel.take_firings().is_empty() {
+    expect job.used < amount + tolerance
+    if job.kernel.sums > sums { job.spread_to(min(cores, growth * job.threads.size + 1)) }
+    sums = job.kernel.sums
+    job.step(busy: 1, longest: (amount + tolerance) / 100)
+  }
+
+  doublings = u64((job.threads.size - 1) / max(first_width, 1)).bit_width()
+  expect job.used >= amount
+  expect job.kernel.sums <= 2 + halvings(amount, tolerance) + doublings
+}
+
+test "one long run of even cores takes a few sums for each period" {
+  (cores, period, periods) = (each(1, 2, 7, 64, 300), (1 << 40) + each(0, 12_345), 100)
+  var job = Job.new(seed: 0, cores, tolerance: each(0, 10_000), driver: :together)
+  job.spread_to(cores)
+  job.kernel.set_alarm(:process(job.process), period, period)
+  job.kernel.run((periods * period + period / 2) / cores)
+  expect job.kernel.take_firings().map(firing => 1 + firing.overruns) == [periods]
+
+  // A period's first sum only leaves what the shares lost to rounding, which is under cores
+  // squared.
+  expect job.kernel.sums <= 1 + periods * (2 + halvings(cores * cores, job.kernel.tolerance))
+}
+
+fn halvings(amount: Int, tolerance: Int) -> Int { u64(amount / (tolerance + 1)).bit_width() }
+
+// Which calls run the cores.
+type Driver = alone | together | mixed
+
+// One process, whose threads each have their own core.
+type Job {
+  kernel: Kernel,
+  rng: Rng,
+  driver: Driver,
+  process: ProcessId,
+  threads: List<ThreadId> = [],
+  running: Set<Int> = Set(),
+  used: Int = 0,
+}
+
+fn Job.new(seed: u32, cores: Int, tolerance: Int, driver: Driver) -> Job {
+  var kernel = Kernel.new(cores, tolerance)
+  process = kernel.spawn_process()
+  Job { kernel, rng: random.new(seed), driver, process }
+}
+
+fn Job.spread_to(edit self, width: Int) {
+  for core in @threads.size..width {
+    @threads.push(@kernel.spawn_thread(@process))
+    @wake(core)
+  }
+}
+
+fn Job.wake(edit self, core: Int) {
+  if @running.add(core) { @kernel.wake(@threads[core], core) }
+}
+
+// Wakes one of the first `busy` threads, uses up to about `longest` ticks, and may put it to sleep.
+fn Job.step(edit self, busy: Int, longest: Int) {
+  core = @rng.below(busy)
+  @wake(core)
+  ticks = 1 + @rng.below(1 + longest)
+  rounds = ticks.ceil_div(@running.size)
+  if @driver is :alone or (@driver is :mixed and @rng.below(4) != 0) {
+    @kernel.run_core(core, ticks)
+    @used += ticks
+  } else if @rng.below(2) == 0 {
+    @kernel.run(rounds)
+    @used += rounds * @running.size
+  } else {
+    @used += @kernel.run_until_firing(rounds) * @running.size
+  }
+
+  if @rng.below(2) == 0 {
+    @kernel.sleep(@threads[core])
+    @running.swap_remove(core)
+  }
+
+  expect @kernel.used(:process(@process)) == @used
 }
