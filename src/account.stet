@@ -117,12 +117,24 @@ pub inline fn Account.split(
 pub inline fn refill(over: Int, funds: Int, share: Ticks) -> (Int, Int) {
   // It covers the ticks if the funds can, and leaves the core with no more than its share.
   claim if over >= 0 and funds >= 0 { min(over, funds) <= result.1 <= min(over + share, funds) }
+  claim if over >= 0 and funds >= 0 { result.1 == drawn_by_refills(over, funds, share) }
 
   refills = refills_to_spend(min(over, funds), share)
   (refills, min(refills * (share + 1), funds))
 }
 
 pub inline fn refills_to_spend(funds: Int, share: Ticks) -> Int { (funds + share) / (share + 1) }
+
+// What the fewest whole refills that cover the ticks would draw, or else all of the funds.
+pub spec fn drawn_by_refills(over: Int, funds: Int, share: Int) -> Int {
+  opaque
+
+  claim if over >= 0 and funds >= 0 and share >= 0 {
+    min(over, funds) <= result <= min(over + share, funds) and (over > 0 or result == 0)
+  }
+
+  if share < 0 { 0 } else { min((over + share) / (share + 1) * (share + 1), funds) }
+}
 
 inline fn Account.draw(edit self) -> Grant {
   allowance = min(@reserve, @share)
