@@ -84,6 +84,10 @@ pub spec fn Rounds.instant_of(self, round: Int, core: Int) -> Int {
   pack(Turn { round: min(round, @capacity + 1), core }, @instants_per_round)
 }
 
+pub spec fn Rounds.has(self, turn: Turn) -> Bool {
+  turn.round >= 0 and 0 <= turn.core < @instants_per_round
+}
+
 pub spec fn Rounds.is_end(self, instant: Int) -> Bool {
   @turn(instant).core == @instants_per_round - 1
 }
