@@ -113,24 +113,21 @@ pub inline fn Alarms.prefetch(self, queue: Queue) {
 // Fires every alarm in the queue whose deadline `used` has reached. Returns true if one was a
 // limit.
 pub inline fn Alarms.fire_due(edit self, edit queue: Queue, target: Target, used: Ticks) -> Bool {
+  claim not @has_due(queue, used) and @has_only_reported(old self, target, used)
+
   var has_hit_limit = false
   while @has_due(queue, used) {
+    invariant @has_only_reported(old self, target, used)
+
+    spec before = self
     slot = queue.root
     id = @armed.id_at(slot)
     edit alarm = @armed.at(slot)
     action: Action = if alarm.has(limit_flag) { :stop } else { :notify }
     due = alarm.schedule.deadline
     expiries = alarm.schedule.catch_up(used)
-
-    // An alarm has one pending firing at most, so a caller who's slow to take them costs no memory.
-    position = alarm.last_firing -% @taken
-    if position < @pending.size and @pending[position].alarm == id {
-      @pending[position].overruns += expiries
-    } else {
-      alarm.last_firing = @taken +% u32(@pending.size)
-      if @pending.is_empty() { @pending.reserve(usual_firings) }
-      @pending.push(Firing { alarm: id, target, action, due, used, overruns: expiries - 1 })
-    }
+    firing = Firing { alarm: id, target, action, due, used, overruns: expiries - 1 }
+    report(firing, edit alarm.last_firing, edit @pending, @taken)
 
     if alarm.schedule.period == 0 {
       if action is :stop { has_hit_limit = true }
@@ -138,14 +135,45 @@ pub inline fn Alarms.fire_due(edit self, edit queue: Queue, target: Target, used
     } else if not @is_still_first(slot) {
       queue.root = @meld(@detach(slot, slot), slot)
     }
+
+    prove every other: AlarmId {
+      @unreported(other, used) == if other == id { 0 } else { before.unreported(other, used) }
+    }
+
+    prove before.unreported(id, used) == expiries
   }
 
   has_hit_limit
 }
 
+// Adds a firing to those that are pending, or to the overruns of its alarm's last one, if that's
+// still there. So a caller who's slow to take them costs no memory.
+inline fn report(firing: Firing, edit last_firing: u32, edit pending: List<Firing>, taken: u32) {
+  spec was_waiting = (old pending).get(old last_firing -% taken)?.alarm == firing.alarm
+  claim pending.size == old pending.size + Int(not was_waiting)
+    and (was_waiting or pending.last() == firing)
+  claim pending.get(last_firing -% taken)?.alarm == firing.alarm
+    and keeps_firings(old pending, pending)
+  claim every id: AlarmId {
+    reported(pending, id)
+      == reported(old pending, id) + if id == firing.alarm { 1 + firing.overruns } else { 0 }
+  }
+
+  position = last_firing -% taken
+  if position < pending.size and pending[position].alarm == firing.alarm {
+    pending[position].overruns += 1 + firing.overruns
+  } else {
+    last_firing = taken +% u32(pending.size)
+    if pending.is_empty() { pending.reserve(usual_firings) }
+    pending.push(firing)
+  }
+}
+
 pub fn Alarms.has_firings(self) -> Bool { not @pending.is_empty() }
 
 pub fn Alarms.take_firings(edit self) -> List<Firing> {
+  claim result == old @pending and @pending.is_empty()
+
   @taken = @taken +% u32.wrap(@pending.size)
   @pending.take()
 }
@@ -158,6 +186,8 @@ inline fn Alarms.is_still_first(self, root: Slot) -> Bool {
 
 // Joins two heaps that aren't empty, and returns the root.
 fn Alarms.meld(edit self, one: Slot, other: Slot) -> Slot {
+  claim @has_only_relinked(old self)
+
   (root, child) = if @armed.at(one).key() < @armed.at(other).key() {
     (one, other)
   } else {
@@ -173,6 +203,8 @@ fn Alarms.meld(edit self, one: Slot, other: Slot) -> Slot {
 
 // Takes an alarm out of a heap, and returns the root of what's left.
 fn Alarms.detach(edit self, root: Slot, slot: Slot) -> Slot {
+  claim @has_only_relinked(old self)
+
   children = @meld_siblings(replace(edit @armed.at(slot).child, no_slot))
   if slot == root { return children }
 
@@ -185,6 +217,8 @@ fn Alarms.detach(edit self, root: Slot, slot: Slot) -> Slot {
 
 // Joins a list of heaps in pairs, and then joins the pairs from the last to the first.
 fn Alarms.meld_siblings(edit self, first: Slot) -> Slot {
+  claim @has_only_relinked(old self)
+
   var rest = first, pairs = no_slot
   while rest != no_slot {
     (one, other) = (rest, @armed.at(rest).next)
@@ -206,3 +240,43 @@ fn Alarms.meld_siblings(edit self, first: Slot) -> Slot {
 fn Alarm.key(self) -> (Int, Int) { (@schedule.deadline, @serial) }
 
 fn Alarm.has(self, flag: Int) -> Bool { @serial & flag != 0 }
+
+// Each alarm's firings and overruns have grown by just the expiries that its schedule gave up. The
+// firings that were waiting are still there, and no new one is early.
+spec fn Alarms.has_only_reported(self, before: Alarms, target: Target, used: Int) -> Bool {
+  keeps_firings(before.pending, @pending)
+    and (every at in before.pending.size..@pending.size {
+      firing = @pending[at]
+      firing.target == target and firing.due <= firing.used and firing.used == used
+    })
+    and every id: AlarmId {
+      reported(@pending, id) + @unreported(id, used)
+        == reported(before.pending, id) + before.unreported(id, used)
+    }
+}
+
+// An alarm's firings plus its overruns.
+spec fn reported(firings: [Firing], id: AlarmId) -> Int {
+  opaque
+
+  firings.sum(firing => if firing.alarm == id { 1 + firing.overruns } else { 0 })
+}
+
+spec fn Alarms.unreported(self, id: AlarmId, used: Int) -> Int {
+  slot = @armed.find(id) else return 0
+  @armed.at(slot).schedule.expiries(used)
+}
+
+// Only their overruns may differ.
+spec fn keeps_firings(before: [Firing], after: [Firing]) -> Bool {
+  before.size <= after.size and every at, firing in before {
+    after[at] == Firing { ..firing, overruns: after[at].overruns }
+  }
+}
+
+spec fn Alarms.has_only_relinked(self, before: Alarms) -> Bool {
+  (alarms, earlier) = (@armed.slots(), before.armed.slots())
+  alarms.size == earlier.size and every slot, alarm in alarms {
+    alarm.schedule == earlier[slot].schedule and alarm.tag == earlier[slot].tag
+  }
+}

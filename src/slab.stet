@@ -73,6 +73,8 @@ pub inline fn Slab.remove(edit self, slot: Slot) {
   }
 }
 
+pub spec fn Slab.slots(self) -> [T] { @values }
+
 fn slot_of<T>(id: Id<T>) -> Int { Int(id.number() % reuse) + 1 }
 
 fn tag_of<T>(id: Id<T>) -> Int { Int(id.number() / reuse) + 1 }
