@@ -22,7 +22,15 @@ pub type Account {
   pub readonly share: Ticks = unlimited,  // How much a core draws at a time.
   pub readonly reserve: Budget = 0,
   pub readonly running: u32 = 0,  // How many cores the process is on.
-  width: u32 = 1,                 // The most cores that any split has found it on.
+  pub readonly width: u32 = 1,    // The most cores that any split has found it on.
+  pub readonly last_split: ProofOnly<Split> = proof_only(Split { ceiling: 0, budget: 0 }),
+}
+  // As many as `width` cores hold no more than half the budget between them.
+  claim @width >= 1 and (@share == unlimited or 2 * @share * @width <= @last_split.budget)
+
+pub spec data Split {
+  ceiling: Int,  // The highest total that needs no check.
+  budget: Int,   // The time that was left below the ceiling.
 }
 
 // What a core may use without coming back to the account.
@@ -91,6 +99,9 @@ pub inline fn Account.split(
 ) -> Grant {
   require total < deadline
   claim @banked == old @banked and @running == old @running and @allows(result)
+  claim result.allowance == @share and @width == max(old @width, @running)
+  claim @is_split_for(total, deadline, tolerance)
+  claim if @has_ceiling() { @reserve + @running * result.ticks() == @last_split.budget }
   claim if deadline <= total + max_ticks {
     budget = deadline + tolerance - 1 - total
     @has_ceiling()
@@ -109,6 +120,8 @@ pub inline fn Account.split(
     @reserve = budget - @share * @running
   }
 
+  spec ceiling = deadline + tolerance - 1
+  @last_split = proof_only(Split { ceiling, budget: ceiling - total })
   @grant(@share)
 }
 
@@ -147,10 +160,25 @@ inline fn Account.grant(edit self, allowance: Ticks) -> Grant {
   Grant { allowance, loan, share: @share }
 }
 
-spec fn Account.has_ceiling(self) -> Bool { @share != unlimited }
+pub spec fn Account.has_ceiling(self) -> Bool { @share != unlimited }
 
-spec fn Account.has_same_split(self, other: Account) -> Bool {
-  @share == other.share and @width == other.width
+// No alarm's deadline is more than `max_ticks` away.
+pub spec fn Account.is_split_for(self, total: Int, deadline: Int, tolerance: Int) -> Bool {
+  ceiling = deadline + tolerance - 1
+  @last_split == Split { ceiling, budget: ceiling - total }
+    and (@has_ceiling() or deadline > total + max_ticks)
+}
+
+// At most half of the last split's time is left, or more in proportion if it has since spread out.
+pub spec fn Account.is_halved_at(self, total: Int) -> Bool {
+  (left, budget) = (@last_split.ceiling - total, @last_split.budget)
+  if @has_ceiling() {
+    2 * left * @width <= budget * @running and (@running > @width or 2 * left <= budget)
+  }
+}
+
+pub spec fn Account.has_same_split(self, other: Account) -> Bool {
+  @share == other.share and @width == other.width and @last_split == other.last_split
 }
 
 spec fn Account.allows(self, grant: Grant) -> Bool {
