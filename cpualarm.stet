@@ -4,9 +4,10 @@
 
 pub module
 
-part src/checking, src/ganging, src/running, src/switching
+part proofs/kernel, src/checking, src/ganging, src/running, src/switching
 
 import idmap { Id }
+import ./proofs/books { Books, Holder, Stay }
 import ./src/account { Account, Grant, refills_to_spend }
 import ./src/agenda { Agenda }
 import ./src/alarms { Alarms, Owner, Queue }
@@ -14,7 +15,7 @@ import ./src/gang { Gang }
 import ./src/rounds { Instant, Rounds }
 import ./src/schedule { Schedule }
 import ./src/slab { Slab, Slot, Tagged, Vacancy, no_slot }
-import ./src/timers { Timers }
+import ./src/timers { Timer, Timers, idle }
 import ./src/units
 
 pub const max_ticks = units.max_ticks
@@ -72,7 +73,8 @@ pub type Alarm = alarms.Alarm
 
 pub type Process {
   account: Account = Account.new(),
-  first_core: Size = 0,  // Any core in its ring, if it's running.
+  first_core: Size = 0,                         // Any core in its ring, if it's running.
+  ring: ProofOnly<List<Int>> = proof_only([]),  // All of them, from that one on.
   last_thread: Slot = no_slot,
   queue: Queue = Queue.new(),
   tag: u32 = 0,

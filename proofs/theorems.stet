@@ -94,6 +94,10 @@ pub proof fn a_busy_core_is_in_its_ring(books: Books, core: Int, process: Int) {
   require books.is_sound() and books.stay(core).process == process
   claim books.ring(process).has(core) and books.is_within_ration(core, process)
   claim identical(books.stay(core).gang, books.gang(process))
+  claim books.stay(books.stay(core).next).process == process
+    and books.stay(books.stay(core).previous).process == process
+  claim (books.stay(core).next == core) == (books.stay(core).previous == core)
+  claim books.is_linked(process) and 0 <= process < books.holders.size
   claim if books.gang(process) is some(gang) { books.fits(gang, process) }
 
   prove books.is_linked(process) and books.is_rationed(process) and books.is_forecast(process)
