@@ -8,6 +8,7 @@ part proofs/kernel, src/checking, src/ganging, src/running, src/switching
 
 import idmap { Id }
 import ./proofs/books { Books, Holder, Stay }
+import ./proofs/forecast { Forecast }
 import ./src/account { Account, Grant, refills_to_spend }
 import ./src/agenda { Agenda }
 import ./src/alarms { Alarms, Owner, Queue }

@@ -84,6 +84,8 @@ pub spec fn Forecast.last_to_draw(self) -> Int {
 pub spec fn Forecast.part(self, core: Int) -> Int {
   opaque
 
+  claim result >= 0
+
   part_at(@account, @cycle.find_where(turn => turn.core == core) else 0)
 }
 
@@ -285,4 +287,26 @@ proof fn the_first_place_to_end_is_the_sum(gang: Forecast) {
     0 <= turn.core < gang.rounds.instants_per_round
       and gang.is_in_first_cycle(turn.round, turn.core)
   }
+}
+
+// The parts of these cores, and of the last to draw, whether or not it's among them.
+pub spec fn Forecast.owed_to(self, cores: [Int]) -> Int {
+  claim result >= @part(@last_to_draw())
+
+  @part(@last_to_draw()) + cores.sum(core => if core == @last_to_draw() { 0 } else { @part(core) })
+}
+
+pub proof fn the_last_part_is_the_rest(gang: Forecast, cores: [Int]) {
+  require gang.is_steady() and gang.has_true_cycle() and is_permutation(cores, gang.members)
+  claim gang.owed_to(cores) == gang.account.reserve
+
+  a_gang_sums_when_its_reserve_is_spent(gang)
+  last = gang.last_to_draw()
+  permutation_sum(cores, gang.members, core => if core == last { 0 } else { gang.part(core) })
+  sum_differs_at(
+    gang.members,
+    gang.members.find(last) else 0,
+    core => gang.part(core),
+    core => if core == last { 0 } else { gang.part(core) },
+  )
 }

@@ -134,7 +134,7 @@ spec fn gangs_are_indexed(gangs: [Gang], cores: [Core]) -> Bool {
     }
   })
     and every index, gang in gangs {
-      every at in gang.forecast.members {
+      gang.forecast.members.size > 0 and every at in gang.forecast.members {
         0 <= at < cores.size and cores[at].gang is some(own) and own == index
       }
     }
@@ -145,6 +145,12 @@ spec fn idle_cores_are_quiet(cores: [Core], timers: Timers) -> Bool {
 
   every at, core in cores {
     core.thread != no_slot or min(timers.at(at).alarm_at, timers.at(at).asks_at) + core.solo >= idle
+  }
+}
+
+spec fn has_moved(before: [Core], after: [Core], members: [Int], gang: u32?) -> Bool {
+  after.size == before.size and every at, core in after {
+    core == if members.has(at) { Core { ..before[at], gang } } else { before[at] }
   }
 }
 
@@ -166,4 +172,107 @@ proof fn a_running_process_is_on_its_first_core(kernel: Kernel, slot: Slot) {
   }
 
   prove kernel.books().is_linked(slot)
+}
+
+spec fn Kernel.has_books_of(self, before: Kernel) -> Bool {
+  identical(@books(), before.books()) and if before.is_wired() { @is_wired() }
+}
+
+// The process that a gang belongs to.
+spec fn Kernel.gang_owner(self, index: Int) -> Int {
+  if 0 <= index < @gangs.size {
+    @books().stay(@gangs[index].last_to_draw).process else 0
+  } else {
+    0
+  }
+}
+
+proof fn a_gang_has_its_owners_cores(kernel: Kernel, index: u32) {
+  require kernel.is_sound() and index < kernel.gangs.size
+
+  spec gang = kernel.gangs[index]
+  spec owner = kernel.gang_owner(index)
+  claim 0 <= owner < kernel.processes.slots().size and kernel.books().fits(gang.forecast, owner)
+  claim gang.next_sum == gang.forecast.next_sum()
+    and gang.last_to_draw == gang.forecast.last_to_draw()
+  claim gang.cores.has(gang.last_to_draw)
+    and gang.forecast.members.size >= 2
+    and kernel.books().is_linked(owner)
+    and kernel.books().is_rationed(owner)
+  claim every at in gang.cores { 0 <= at < kernel.cores.size }
+  claim every at, core in kernel.cores {
+    (core.gang == index) == gang.cores.has(at)
+      and (core.gang == index) == (kernel.books().stay(at).process == owner)
+  }
+
+  first = gang.forecast.members[0]
+  books.a_busy_core_is_in_its_ring(kernel.books(), first, kernel.cores[first].process)
+  forecast.a_gang_sums_when_its_reserve_is_spent(gang.forecast)
+  prove owner == kernel.cores[first].process
+}
+
+proof fn a_new_gang_is_wired(before: Kernel, after: Kernel, slot: Slot) {
+  spec ring = before.books().ring(slot)
+
+  require before.is_sound() and before.books().has_no_gang(slot) and ring.size > 0
+  require after.gangs.last() is some(gang)
+    and gang.forecast.members == ring
+    and identical(after.gangs, before.gangs + [gang])
+  require u32.of(before.gangs.size) is some(index)
+    and has_moved(before.cores, after.cores, ring, index)
+
+  claim gangs_are_indexed(after.gangs, after.cores)
+  claim every at, core in before.cores {
+    ring.has(at) == (before.books().stay(at).process == slot)
+      and (core.gang is none or not ring.has(at))
+  }
+
+  prove before.books().is_linked(slot)
+  prove every at in ring {
+    before.cores.get(at) is some(core) and core.thread != no_slot and core.gang is none
+  }
+}
+
+proof fn a_removed_gang_leaves_its_cores_as_they_were(before: Kernel, after: Kernel, index: u32) {
+  require before.is_sound() and index < before.gangs.size
+
+  spec gang = before.gangs[index]
+
+  require identical(after, Kernel {
+    ..before,
+    cores: after.cores,
+    timers: after.timers,
+    gangs: after.gangs,
+  })
+
+  require identical(after.gangs, before.gangs.swap_removed(index))
+  require after.cores.size == before.cores.size and every at, core in before.cores {
+    has_moved = index < after.gangs.size and after.gangs[index].cores.has(at)
+    after.cores[at] == Core {
+      ..core,
+      gang: if has_moved { index } else if gang.cores.has(at) { none } else { core.gang },
+    }
+  }
+
+  require every at in 0..before.cores.size {
+    (timer, runs_out) = (before.timers.at(at), gang.forecast.runs_out(at))
+    after.timers.at(at)
+      == if gang.last_sum is not none and gang.cores.has(at) {
+        Timer { ..timer, runs_out, asks_at: runs_out, share: gang.forecast.account.share }
+      } else {
+        timer
+      }
+  }
+
+  claim after.is_wired()
+    and after.books().has_regrouped(before.books(), before.gang_owner(index), none)
+
+  a_gang_has_its_owners_cores(before, index)
+  prove every at, core in before.cores {
+    every other, each in before.gangs {
+      each.cores.has(at) == (core.gang is some(own) and own == other)
+    }
+  }
+
+  prove after.is_wired()
 }

@@ -46,7 +46,7 @@ pub proof fn joining_keeps_the_books(before: Books, after: Books, core: Int, pro
     and 0 <= core < before.stays.size
     and before.stay(core).process is none
   require after.has_joined(before, core, process)
-  claim after.keeps(before) and after.awaits_all()
+  claim after.is_at_rest() and after.has_totals_of(before)
 
   (ring, joined) = (before.ring(process), after.ring(process))
   prove before.is_linked(process) and before.is_balanced(process) and before.is_rationed(process)
@@ -132,6 +132,242 @@ pub proof fn leaving_keeps_the_books(before: Books, after: Books, core: Int, pro
   )
   prove after.total(process) == before.total(process)
   the_others_are_unharmed(before, after, process)
+}
+
+// Time has moved between a core's allowance, its loan and the reserve, and the core has run alone
+// for so many ticks.
+pub spec fn Books.has_refilled(self, before: Books, core: Int, process: Int, ticks: Int) -> Bool {
+  (stay, earlier, account) = (@stay(core), before.stay(core), @account(process))
+  @has_only_touched(before, process)
+    and @has_kept_cores(before, process)
+    and account.has_same_split(before.account(process))
+    and account.reserve + stay.granted() == before.account(process).reserve + earlier.granted()
+    and earlier.process == process
+    and earlier.gang is none
+    and identical(stay, Stay {
+      ..earlier,
+      since: earlier.since - ticks,
+      runs_out: stay.runs_out,
+      asks_at: stay.asks_at,
+    })
+    and @is_within_ration(core, process)
+    and (stay.runs_out == stay.asks_at or stay.runs_out > @run_by(core))
+    and every other, same in before.stays { other == core or identical(@stay(other), same) }
+}
+
+pub proof fn refilling_keeps_the_books(
+  before: Books,
+  after: Books,
+  core: Int,
+  process: Int,
+  ticks: Int,
+) {
+  require before.is_sound() and after.has_refilled(before, core, process, ticks)
+  claim after.follows(before) and after.has_charged(before, process, ticks)
+  claim every other in 0..after.stays.size {
+    if other != core and before.awaits(other) { after.awaits(other) }
+  }
+
+  ring = before.ring(process)
+  prove before.is_linked(process)
+    and before.is_balanced(process)
+    and before.is_rationed(process)
+    and before.is_forecast(process)
+  at = ring.find(core) else 0
+  prove ring.get(at) == core
+  prove after.is_linked(process)
+  sum_differs_at(
+    ring,
+    at,
+    member => after.stay(member).granted(),
+    member => before.stay(member).granted(),
+  )
+  prove after.is_balanced(process)
+  prove after.is_rationed(process)
+  prove after.is_forecast(process)
+  sum_differs_at(
+    ring,
+    at,
+    member => after.run_by(member) - after.stay(member).since,
+    member => before.run_by(member) - before.stay(member).since,
+  )
+  prove after.total(process) == before.total(process) + ticks
+  the_others_are_unharmed(before, after, process)
+}
+
+// A sum has found a process's true total, and each of its cores has been given this grant.
+pub spec fn Books.has_split(self, before: Books, process: Int, grant: Grant) -> Bool {
+  account = @account(process)
+  shared_out = account.reserve + account.running * (grant.allowance + grant.loan)
+  @has_only_touched(before, process)
+    and @has_kept_cores(before, process)
+    and (if account.has_ceiling() {
+      before.total(process) + shared_out == account.last_split.ceiling
+    })
+    and grant.allowance == account.share
+    and (grant.loan == 0 or account.running == 1)
+    and every core, stay in before.stays {
+      runs_out = @run_by(core) + grant.allowance + 1
+      granted = Stay {
+        ..stay,
+        runs_out,
+        asks_at: runs_out + grant.loan,
+        share: account.share,
+        gang: @stay(core).gang,
+      }
+
+      identical(@stay(core), if stay.process == process { granted } else { stay })
+    }
+}
+
+pub proof fn splitting_keeps_the_books(
+  before: Books,
+  after: Books,
+  process: Int,
+  grant: Grant,
+  gang: Forecast?,
+) {
+  require before.is_sound()
+    and after.has_split(before, process, grant)
+    and after.has_new_gang(process, gang, before.since(process))
+  claim after.keeps(before) and if before.awaits_all_but(process) { after.awaits_all_but(process) }
+  claim after.is_ahead(process)
+
+  ring = before.ring(process)
+  prove before.is_linked(process)
+  prove after.is_linked(process)
+  sum_same(
+    ring,
+    core => after.run_by(core) - after.stay(core).since,
+    core => before.run_by(core) - before.stay(core).since,
+  )
+  prove after.total(process) == before.total(process)
+  prove every count in 0..ring.size + 1 {
+    ring[..count].sum(core => after.stay(core).granted())
+      == ring[..count].sum(core => before.run_by(core) - before.stay(core).since)
+        + count * (grant.allowance + grant.loan)
+  }
+
+  prove after.is_balanced(process)
+  prove after.is_rationed(process)
+  prove after.since(process) == before.since(process)
+  a_new_gang_fits(after, process, gang)
+  the_others_are_unharmed(before, after, process)
+}
+
+// A process's cores are in no gang, or in one whose forecast has just been made.
+pub spec fn Books.has_new_gang(self, process: Int, gang: Forecast?, since: Int) -> Bool {
+  ring = @ring(process)
+  (every stay in @stays {
+    if stay.process == process { identical(stay.gang, gang) }
+  })
+    and if gang is some(new) {
+      new.is_made_from(ring, since, @account(process), @rounds)
+        and (new.has_true_cycle() or not new.is_steady())
+        and ring.size >= 2
+        and every core in ring { new.runs_out(core) == @stay(core).runs_out > @run_by(core) }
+    }
+}
+
+proof fn a_new_gang_fits(books: Books, process: Int, gang: Forecast?) {
+  require books.is_linked(process)
+    and books.is_rationed(process)
+    and books.has_new_gang(process, gang, books.since(process))
+  require books.rounds.current <= books.rounds.capacity
+    and books.stays.size <= books.rounds.instants_per_round
+  claim books.is_forecast(process) and if gang is some(new) { new.next_sum() > books.rounds.now }
+
+  if gang is some(new) {
+    prove new.is_steady()
+    forecast.a_gang_sums_when_its_reserve_is_spent(new)
+  }
+}
+
+// A process's cores have become a gang, or have stopped being one.
+pub spec fn Books.has_regrouped(self, before: Books, process: Int, gang: Forecast?) -> Bool {
+  @is_in_step_with(before)
+    and 0 <= process < @holders.size
+    and identical(@holders, before.holders)
+    and @has_new_gang(process, gang, before.since(process))
+    and every core, stay in before.stays {
+      identical(@stay(core), if stay.process == process { Stay { ..stay, gang } } else { stay })
+    }
+}
+
+pub proof fn regrouping_keeps_the_books(
+  before: Books,
+  after: Books,
+  process: Int,
+  gang: Forecast?,
+) {
+  require before.is_sound() and after.has_regrouped(before, process, gang)
+  claim after.keeps(before) and if before.awaits_all_but(process) { after.awaits_all_but(process) }
+  claim gang is none or after.is_ahead(process)
+
+  prove before.is_linked(process) and before.is_balanced(process) and before.is_rationed(process)
+  prove after.is_linked(process)
+  prove after.is_balanced(process)
+  prove after.is_rationed(process)
+  prove after.total(process) == before.total(process)
+  prove after.since(process) == before.since(process)
+
+  a_new_gang_fits(after, process, gang)
+  the_others_are_unharmed(before, after, process)
+}
+
+// A gang's cores have gone their own ways, and none needs more of the reserve than its part.
+pub spec fn Books.is_disbanding(self, process: Int, gang: Forecast) -> Bool {
+  @is_sound() and every core, stay in @stays {
+    if stay.process == process {
+      part = gang.part(core)
+      stay.gang is none
+        and stay.runs_out == stay.asks_at
+        and part >= max(0, @run_by(core) + 1 - stay.asks_at)
+        and (core == gang.last_to_draw() or part % (@account(process).share + 1) == 0)
+    }
+  }
+}
+
+// The rounds have gone on, the agenda has changed, or cores have been refilled from their loans.
+pub spec fn Books.has_waited(self, before: Books) -> Bool {
+  @rounds.has_same_cores(before.rounds)
+    and @rounds.now >= before.rounds.now
+    and @rounds.current <= @rounds.capacity
+    and identical(@holders, before.holders)
+    and @stays.size == before.stays.size
+    and every core, stay in @stays {
+      identical(stay, before.stay(core))
+        or (identical(stay, Stay { ..before.stay(core), runs_out: stay.runs_out })
+          and stay.process is some(process)
+          and @is_within_ration(core, process))
+    }
+}
+
+pub proof fn waiting_keeps_the_books(before: Books, after: Books) {
+  require before.is_sound() and after.has_waited(before)
+  claim after.is_sound() and after.has_run_from(before)
+
+  prove every process in 0..after.holders.size { after.is_sound_for(process) } by {
+    an_untouched_process_stays_sound(before, after, process)
+  }
+
+  prove every process in 0..after.holders.size { after.base(process) == before.base(process) }
+}
+
+pub proof fn planning_keeps_the_books(before: Books, after: Books) {
+  require before.is_sound()
+    and identical(after, Books { ..before, agenda: after.agenda })
+    and after.agenda.extends(before.agenda)
+  claim after.keeps(before) and after.is_as_prompt_as(before)
+
+  waiting_keeps_the_books(before, after)
+}
+
+spec fn Books.has_kept_cores(self, before: Books, process: Int) -> Bool {
+  (account, earlier) = (@account(process), before.account(process))
+  @ring(process) == before.ring(process)
+    and account.running == earlier.running
+    and account.banked == earlier.banked
 }
 
 // No other process has a new account or ring.

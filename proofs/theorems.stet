@@ -102,3 +102,17 @@ pub proof fn a_busy_core_is_in_its_ring(books: Books, core: Int, process: Int) {
 
   prove books.is_linked(process) and books.is_rationed(process) and books.is_forecast(process)
 }
+
+pub proof fn cores_that_are_ahead_have_not_run_out(books: Books, process: Int) {
+  require books.is_sound()
+    and books.is_ahead(process)
+    and books.has_no_gang(process)
+    and books.account(process).running >= 2
+  claim every core in books.ring(process) {
+    books.stay(core).process == process and books.stay(core).runs_out > books.run_by(core)
+  }
+
+  claim books.ring(process).size >= 2
+
+  prove books.is_linked(process) and books.is_rationed(process)
+}

@@ -149,6 +149,11 @@ pub spec fn drawn_by_refills(over: Int, funds: Int, share: Int) -> Int {
   if share < 0 { 0 } else { min((over + share) / (share + 1) * (share + 1), funds) }
 }
 
+pub proof fn refills_stop_at_a_whole_one(over: Int, funds: Int, share: Int, most: Int) {
+  require 0 <= over <= most and share >= 0
+  claim if most % (share + 1) == 0 { drawn_by_refills(over, funds, share) <= most }
+}
+
 inline fn Account.draw(edit self) -> Grant {
   allowance = min(@reserve, @share)
   @reserve -= allowance
