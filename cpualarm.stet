@@ -16,7 +16,7 @@ import ./src/gang { Gang }
 import ./src/rounds { Instant, Rounds }
 import ./src/schedule { Schedule }
 import ./src/slab { Slab, Slot, Tagged, Vacancy, no_slot }
-import ./src/timers { Timer, Timers, idle }
+import ./src/timers { Round, Timer, Timers, idle }
 import ./src/units
 
 pub const max_ticks = units.max_ticks
@@ -141,7 +141,7 @@ pub type Kernel {
   processes: Slab<Process> = Slab<Process>.new(Process {}),
   threads: Slab<Thread> = Slab<Thread>.new(Thread { process: no_slot }),
   alarms: Alarms = Alarms.new(),
-  lookahead: Int = 1,  // About twice the time that `run_until_firing` has lately had to run.
+  lookahead: Round = 1,  // About twice the time that `run_until_firing` has lately had to run.
 
   // These only matter during a run, and are kept to save allocating them.
   due: List<Size> = [],

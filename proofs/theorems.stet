@@ -116,3 +116,21 @@ pub proof fn cores_that_are_ahead_have_not_run_out(books: Books, process: Int) {
 
   prove books.is_linked(process) and books.is_rationed(process)
 }
+
+pub proof fn only_the_interrupted_core_can_be_asking(books: Books) {
+  spec now = books.rounds.now
+
+  require books.is_sound()
+    and every core in 0..books.stays.size { books.awaits(core) or books.next_visit(core) == now }
+
+  claim books.is_interrupted_by(books.rounds.turn(now).core)
+
+  prove every core, stay in books.stays {
+    if stay.process is some(process) and stay.gang is some(gang) {
+      books.stay(books.rounds.turn(gang.next_sum()).core).process == process
+    }
+  } by {
+    a_busy_core_is_in_its_ring(books, core, stay.process else 0)
+    if stay.gang is some(own) { forecast.a_gang_sums_when_its_reserve_is_spent(own) }
+  }
+}

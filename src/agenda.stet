@@ -9,8 +9,8 @@ const lanes = 16
 const small_batch = 3 * lanes
 
 pub type Agenda {
-  pub end: Instant = 0,       // Anything later than this is left out.
-  batch: List<Instant> = [],  // Only `next..size` is in use. The rest is spare room.
+  pub readonly end: Instant = 0,  // Anything later than this is left out.
+  batch: List<Instant> = [],      // Only `next..size` is in use. The rest is spare room.
   next: Size = 0,
   size: Size = 0,
   later: Heap<Instant> = Heap(),
@@ -54,6 +54,15 @@ pub inline fn Agenda.add(edit self, instant: Instant) {
   claim @extends(old self) and @covers(instant)
 
   if instant <= @end { @add_later(instant) }
+}
+
+pub inline fn Agenda.cut_short(edit self, end: Instant) {
+  claim @end == end and @is_in_order() == (old self).is_in_order()
+  claim every instant: Int {
+    if end <= old @end and (old self).covers(instant) { @covers(instant) }
+  }
+
+  @end = end
 }
 
 // Removes and returns the first instant after `now`. So one that was added twice only comes once.
