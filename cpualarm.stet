@@ -148,9 +148,32 @@ pub type Kernel {
   agenda: Agenda = Agenda.new(),
   gangs: List<Gang> = [],
 }
+  // A new kernel is at rest, and so it is after any calls at all. Its books are then sound, and no
+  // core is past what it was given. proofs/theorems.stet has what follows from that.
+  claim every pub method {
+    if (old self).is_at_rest() { @is_at_rest() }
+  }
+
+  // Only a run changes a total, however threads sleep, wake, move or exit.
+  claim every pub method except [spawn_process, run_core, run, run_until_firing] {
+    if (old self).is_at_rest() { @books().has_totals_of((old self).books()) }
+  }
+
+  // Each sum that the kernel takes by itself is exact, isn't late, and has halved the time left.
+  claim every pub method except [check, set_alarm, set_limit] {
+    before Kernel.fire_process_alarms(kernel, slot, used) {
+      if (old self).is_at_rest() { kernel.books().is_timely_sum(slot, used) }
+    }
+  }
+
+  claim every pub method except [exit_process] {
+    if fails { identical(self, old self) }
+  }
 
 // Makes a kernel whose cores are idle. They're numbered from 0.
 pub fn Kernel.new(cores: CoreCount, tolerance: Ticks = 0) -> Kernel {
+  claim result.is_at_rest()
+
   Kernel {
     tolerance,
     rounds: Rounds.new(cores),
@@ -161,7 +184,15 @@ pub fn Kernel.new(cores: CoreCount, tolerance: Ticks = 0) -> Kernel {
 
 // Makes a process with no threads. It lasts until `exit_process`, even if its threads all exit.
 pub fn Kernel.spawn_process(edit self) -> ProcessId {
+  claim if (old self).is_at_rest() {
+    @processes.find(result) is some(slot) and @books().has_only_reset((old self).books(), slot)
+  }
+
   slot = @processes.add(Process {})
+  proof if (old self).is_at_rest() {
+    books.spawning_keeps_the_books((old self).books(), @books(), slot)
+  }
+
   @processes.id_at(slot)
 }
 
@@ -172,6 +203,7 @@ pub fn Kernel.spawn_thread(edit self, process: ProcessId) -> ThreadId fails Refu
   slot = @threads.add(Thread { process: owner, state })
   @link_threads(@processes.at(owner).last_thread, slot)
   @processes.at(owner).last_thread = slot
+  prove @has_books_of(old self)
   @threads.id_at(slot)
 }
 
@@ -197,30 +229,46 @@ pub fn Kernel.sleep(edit self, thread: ThreadId) fails Refusal {
 // Ends a thread and its alarms, and returns the time that it used. That time stays in its process's
 // total.
 pub fn Kernel.exit_thread(edit self, thread: ThreadId) -> ignorable Int fails Refusal {
-  @sleep(thread)
   slot = @find_thread(thread)
+  if @threads.at(slot).state is :running { @put_to_sleep(slot) }
+  spec asleep = self
   used = @thread_time(slot)
   @alarms.remove_all(edit @threads.at(slot).queue)
   @unlink_thread(slot)
   @threads.remove(slot)
+  prove if (old self).is_at_rest() { @has_books_of(asleep) }
   used
 }
 
 // Ends a process with all its threads and alarms, and returns its final total.
 pub fn Kernel.exit_process(edit self, process: ProcessId) -> ignorable Int fails Refusal {
+  claim if succeeds and (old self).is_at_rest() { (old self).has_total(process, result) }
+
   slot = @find_process(process)
   while @processes.at(slot).last_thread != no_slot {
+    invariant if (old self).is_at_rest() {
+      @is_at_rest() and @books().has_totals_of((old self).books())
+    }
+
     @exit_thread(@threads.id_at(@processes.at(slot).last_thread))
   }
 
+  if @processes.at(slot).account.running > 0 { panic("a process's list has all of its threads") }
+  spec emptied = self
+  proof if @is_sound() { a_running_process_is_on_its_first_core(self, slot) }
   used = @process_time(slot)
   @alarms.remove_all(edit @processes.at(slot).queue)
   @processes.remove(slot)
+  prove if emptied.is_sound() { @has_books_of(emptied) }
   used
 }
 
 // Lets one core run, while the others stand still.
 pub fn Kernel.run_core(edit self, core: Int, ticks: Ticks) fails Refusal {
+  claim if succeeds and (old self).is_at_rest() {
+    @books().has_run_core((old self).books(), core, ticks)
+  }
+
   if not 0 <= core < @cores.size { fail :no_such_core }
   if ticks > @rounds.capacity - @rounds.current - @cores[core].solo { fail :counter_full }
   if @rounds.current + ticks < min(@timers.alarm_at(core), @timers.runs_out(core)) {
@@ -232,6 +280,12 @@ pub fn Kernel.run_core(edit self, core: Int, ticks: Ticks) fails Refusal {
 
 // Lets every core run. Within each tick, the cores take turns in the order of their numbers.
 pub fn Kernel.run(edit self, ticks: Ticks) fails Refusal {
+  claim if succeeds and (old self).is_at_rest() {
+    @books().has_run_all((old self).books(), ticks)
+  } by {
+    books.each_core_adds_a_tick_in_each_round((old self).books(), @books())
+  }
+
   end = @last_round(ticks)
   @run_together(end, ends_at_firing: false)
 }
@@ -239,6 +293,13 @@ pub fn Kernel.run(edit self, ticks: Ticks) fails Refusal {
 // Like `run`, but ends with the tick in which an alarm fires, so that the caller can respond to it.
 // Returns how many ticks each core ran, which is 0 if a firing is already waiting to be taken.
 pub fn Kernel.run_until_firing(edit self, ticks: Ticks) -> Int fails Refusal {
+  claim if succeeds and (old self).is_at_rest() {
+    @books().has_run_all((old self).books(), result)
+      and (result == ticks or (0 <= result < ticks and @alarms.has_firings()))
+  } by {
+    books.each_core_adds_a_tick_in_each_round((old self).books(), @books())
+  }
+
   start = @rounds.current
   end = @last_round(ticks)
   if not @alarms.has_firings() { @run_to_first_firing(end) }
@@ -272,11 +333,16 @@ pub fn Kernel.cancel(edit self, alarm: AlarmId) -> ignorable Bool {
     :process(process) => @alarms.remove(edit @processes.at(process).queue, slot)
   }
 
+  prove @has_books_of(old self)
   true
 }
 
 // Fires all of a target's alarms that are due, and returns exactly how much time it has used.
 pub fn Kernel.check(edit self, target: Target) -> ignorable Int fails Refusal {
+  claim if succeeds and (old self).is_at_rest() and target is :process(id) {
+    (old self).has_total(id, result)
+  }
+
   match target {
     :thread(_) => @used(target)  // A thread's alarms fire on their exact tick, so none is due.
     :process(process) => @check_process(@find_process(process))
@@ -290,6 +356,21 @@ pub fn Kernel.take_firings(edit self) -> List<Firing> { @alarms.take_firings() }
 // Returns exactly how much time a thread or a process has used. Unlike a check, this fires nothing
 // and isn't counted in `sums`.
 pub fn Kernel.used(self, target: Target) -> Int fails Refusal {
+  claim if succeeds and @is_at_rest() and target is :process(id) { @has_total(id, result) }
+
+  // A process hasn't used up the tolerance after the deadline that its last check planned for.
+  claim if succeeds
+      and @is_at_rest()
+      and target is :process(id)
+      and @processes.find(id) is some(slot) {
+    account = @processes.at(slot).account
+    if account.has_ceiling() { result <= account.last_split.ceiling }
+  } by {
+    if target is :process(own) {
+      books.no_alarm_is_missed(@books(), @processes.find(own) else 0)
+    }
+  }
+
   match target {
     :thread(thread) => @thread_time(@find_thread(thread))
     :process(process) => @process_time(@find_process(process))

@@ -363,6 +363,33 @@ pub proof fn planning_keeps_the_books(before: Books, after: Books) {
   waiting_keeps_the_books(before, after)
 }
 
+pub proof fn spawning_keeps_the_books(before: Books, after: Books, process: Int) {
+  require before.is_at_rest() and identical(after, Books { ..before, holders: after.holders })
+  require 0 <= process <= before.holders.size
+    and after.holders.size == max(before.holders.size, process + 1)
+  require every other, holder in before.holders {
+    other == process or identical(after.holders[other], holder)
+  }
+
+  require before.ring(process).is_empty() and after.ring(process).is_empty()
+
+  spec account = after.account(process)
+
+  require account.banked == 0 and account.running == 0 and not account.has_ceiling()
+
+  claim after.is_at_rest() and after.has_only_reset(before, process)
+
+  prove process == before.holders.size or before.is_linked(process)
+  prove after.is_sound_for(process)
+  prove every other in 0..before.holders.size {
+    if other != process {
+      after.is_sound_for(other) and after.total(other) == before.total(other)
+    }
+  } by {
+    an_untouched_process_stays_sound(before, after, other)
+  }
+}
+
 spec fn Books.has_kept_cores(self, before: Books, process: Int) -> Bool {
   (account, earlier) = (@account(process), before.account(process))
   @ring(process) == before.ring(process)

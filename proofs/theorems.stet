@@ -47,6 +47,31 @@ pub proof fn each_sum_halves_the_time_left(books: Books, core: Int, process: Int
   prove ring.sum(other => books.left_to(other)) <= ring.size * account.share
 }
 
+pub proof fn each_core_adds_a_tick_in_each_round(before: Books, after: Books) {
+  require before.is_at_rest() and after.is_at_rest() and after.has_run_from(before)
+
+  spec rounds = after.rounds.current - before.rounds.current
+  claim after.has_run_all(before, rounds)
+
+  prove every process in 0..after.holders.size {
+    if after.ring(process) == before.ring(process) {
+      after.total(process) == before.total(process) + rounds * before.ring(process).size
+    }
+  } by {
+    at_rest_each_core_has_run_every_round(before, process)
+    at_rest_each_core_has_run_every_round(after, process)
+  }
+}
+
+proof fn at_rest_each_core_has_run_every_round(books: Books, process: Int) {
+  require books.is_at_rest() and 0 <= process < books.holders.size
+  claim books.total(process)
+    == books.base(process) + books.rounds.current * books.ring(process).size
+
+  prove books.is_linked(process)
+  prove every core in books.ring(process) { books.run_by(core) == books.rounds.current }
+}
+
 // How many more ticks a core can run before it needs more than its allowance, its loan, and any
 // part of the reserve that its gang has set aside for it.
 pub spec fn Books.left_to(self, core: Int) -> Int {

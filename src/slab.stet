@@ -56,6 +56,7 @@ pub inline fn Slab.add(edit self, take value: T) -> Slot {
     return Slot(@values.size - 1)
   }
 
+  if @values[slot].get_tag() != 0 { panic("a vacant slot holds no value") }
   @vacancy = @values[slot].get_vacancy()
   value.set_tag(tag)
   @values[slot] = value
