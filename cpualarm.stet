@@ -4,7 +4,7 @@
 
 pub module
 
-part proofs/kernel, src/checking, src/ganging, src/running, src/switching
+part proofs/kernel, proofs/wiring, src/checking, src/ganging, src/running, src/switching
 
 import idmap { Id }
 import ./proofs/books { Books, Holder, Stay }
