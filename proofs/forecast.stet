@@ -213,7 +213,6 @@ pub proof fn rotating_gives_the_cycle(
 
   gang = before.restarted(account, rounds, cores, ticked)
   prove gang.cycle.map(turn => turn.core) == cores[ticked..] + cores[..ticked]
-  prove is_permutation(cores[ticked..] + cores[..ticked], cores)
   prove every later in 0..cores.size {
     every earlier in 0..later { cores[earlier] <= cores[later] }
   }
@@ -282,7 +281,7 @@ proof fn the_first_place_to_end_is_the_sum(gang: Forecast) {
       }
   }
 
-  cores_have_the_parts_of_their_places(gang)
+  // The whole first cycle lies within one draw, so no place can lap another.
   prove every turn in gang.cycle {
     0 <= turn.core < gang.rounds.instants_per_round
       and gang.is_in_first_cycle(turn.round, turn.core)
@@ -302,7 +301,6 @@ pub proof fn the_last_part_is_the_rest(gang: Forecast, cores: [Int]) {
 
   a_gang_sums_when_its_reserve_is_spent(gang)
   last = gang.last_to_draw()
-  permutation_sum(cores, gang.members, core => if core == last { 0 } else { gang.part(core) })
   sum_differs_at(
     gang.members,
     gang.members.find(last) else 0,

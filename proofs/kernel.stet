@@ -1,4 +1,8 @@
 // How the books are read off a kernel, and the other terms that the kernel's claims use.
+//
+// The kernel's helpers break its rules partway through a call, so those can't be claims on its
+// type. Instead, each helper claims what it keeps if the kernel `is_ready` for it, and each public
+// method claims to leave a kernel at rest if it found it so.
 
 part of cpualarm
 

@@ -277,10 +277,7 @@ proof fn a_new_gang_fits(books: Books, process: Int, gang: Forecast?) {
     and books.stays.size <= books.rounds.instants_per_round
   claim books.is_forecast(process) and if gang is some(new) { new.next_sum() > books.rounds.now }
 
-  if gang is some(new) {
-    prove new.is_steady()
-    forecast.a_gang_sums_when_its_reserve_is_spent(new)
-  }
+  if gang is some(new) { forecast.a_gang_sums_when_its_reserve_is_spent(new) }
 }
 
 // A process's cores have become a gang, or have stopped being one.
@@ -359,8 +356,6 @@ pub proof fn planning_keeps_the_books(before: Books, after: Books) {
     and identical(after, Books { ..before, agenda: after.agenda })
     and after.agenda.extends(before.agenda)
   claim after.keeps(before) and after.is_as_prompt_as(before)
-
-  waiting_keeps_the_books(before, after)
 }
 
 pub proof fn spawning_keeps_the_books(before: Books, after: Books, process: Int) {
@@ -379,14 +374,10 @@ pub proof fn spawning_keeps_the_books(before: Books, after: Books, process: Int)
 
   claim after.is_at_rest() and after.has_only_reset(before, process)
 
-  prove process == before.holders.size or before.is_linked(process)
-  prove after.is_sound_for(process)
   prove every other in 0..before.holders.size {
     if other != process {
       after.is_sound_for(other) and after.total(other) == before.total(other)
     }
-  } by {
-    an_untouched_process_stays_sound(before, after, other)
   }
 }
 

@@ -29,7 +29,6 @@ pub proof fn no_sum_is_late(books: Books, core: Int, process: Int) {
     an_awaited_core_has_time_left(books, other, process)
   }
 
-  prove ring.sum(other => -Int(other == asker)) >= -1
   sum_le(ring, other => -Int(other == asker), other => books.left_to(other))
 }
 
@@ -59,7 +58,7 @@ pub proof fn each_core_adds_a_tick_in_each_round(before: Books, after: Books) {
     }
   } by {
     at_rest_each_core_has_run_every_round(before, process)
-    at_rest_each_core_has_run_every_round(after, process)
+    at_rest_each_core_has_run_every_round(after, process)  // The two have the same base.
   }
 }
 
@@ -67,9 +66,6 @@ proof fn at_rest_each_core_has_run_every_round(books: Books, process: Int) {
   require books.is_at_rest() and 0 <= process < books.holders.size
   claim books.total(process)
     == books.base(process) + books.rounds.current * books.ring(process).size
-
-  prove books.is_linked(process)
-  prove every core in books.ring(process) { books.run_by(core) == books.rounds.current }
 }
 
 // How many more ticks a core can run before it needs more than its allowance, its loan, and any
@@ -138,8 +134,6 @@ pub proof fn cores_that_are_ahead_have_not_run_out(books: Books, process: Int) {
   }
 
   claim books.ring(process).size >= 2
-
-  prove books.is_linked(process) and books.is_rationed(process)
 }
 
 pub proof fn only_the_interrupted_core_can_be_asking(books: Books) {

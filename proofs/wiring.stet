@@ -13,8 +13,6 @@ proof fn a_running_process_is_on_its_first_core(kernel: Kernel, slot: Slot) {
       and core.thread != no_slot
       and core.process == slot
   }
-
-  prove kernel.books().is_linked(slot)
 }
 
 proof fn a_gang_has_its_owners_cores(kernel: Kernel, index: u32) {

@@ -119,8 +119,6 @@ simd fn sort_by_counting(edit batch: [Instant], size: Size) {
 
   var sorted = [0; small_batch]
   for start in 0..size by lanes {
-    invariant has_placed(sorted, items, start)
-
     var row = [0; lanes], places = [0; lanes]
     for lane in 0..lanes { row[lane] = batch[start + lane] }
     for counted, other in batch[..size] {
@@ -131,7 +129,6 @@ simd fn sort_by_counting(edit batch: [Instant], size: Size) {
       for lane in 0..lanes { places[lane] += Int(other < row[lane]) }
     }
 
-    prove every lane in 0..lanes { places[lane] == place_of(batch[start + lane], items) }
     for lane in 0..min(lanes, size - start) {
       invariant has_placed(sorted, items, start + lane)
 
@@ -139,7 +136,6 @@ simd fn sort_by_counting(edit batch: [Instant], size: Size) {
     }
   }
 
-  prove has_placed(sorted, items, size)
   batch[..size].copy_from(sorted[..size])
   prove every item in items { batch[..size][place_of(item, items)] == item }
 }
@@ -202,10 +198,5 @@ proof fn places_are_in_order(low: Int, high: Int, items: [Int]) {
   about place_of(low, items), place_of(high, items)
   claim if low < high {
     place_of(low, items) + Int(items.has(low)) <= place_of(high, items)
-  }
-
-  prove if low < high {
-    items.count(item => item < low) + items.count(item => item == low)
-      <= items.count(item => item < high)
   }
 }

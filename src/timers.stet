@@ -167,8 +167,6 @@ pub simd fn Timers.refill_all(edit self, round: Ticks) -> Int {
 
   var refills = 0, lowest = idle
   for index in 0..@blocks.size {
-    invariant every other in 0..index { lowest <= @floors[other] }
-    invariant every other, block in @blocks { block.has_floor(@floors[other]) }
     invariant every other, block in @blocks {
       before = (old @blocks)[other]
       if other < index { block.is_refill_of(before, round) } else { block == before }
