@@ -188,6 +188,13 @@ pub fn Kernel.spawn_process(edit self) -> ProcessId {
     @processes.find(result) is some(slot) and @books().has_only_reset((old self).books(), slot)
   }
 
+  // It takes no other process's place.
+  claim every other: ProcessId {
+    if (old @processes).find(other) is some(slot) {
+      other != result and @processes.find(other) == slot
+    }
+  }
+
   slot = @processes.add(Process {})
   proof if (old self).is_at_rest() {
     books.spawning_keeps_the_books((old self).books(), @books(), slot)
