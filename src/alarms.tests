@@ -1,3 +1,5 @@
+import random
+
 test "a pending firing gets its overruns, even as the count of firings wraps" {
   var alarms = Alarms.new(), queue = Queue.new()
   alarms.taken = u32.max_value() - u32(each(0..4))
@@ -11,4 +13,58 @@ test "a pending firing gets its overruns, even as the count of firings wraps" {
 
   expect alarms.take_firings().map(firing => (firing.due, firing.overruns))
     == [(1, 5), (2, 2), (3, 1)]
+}
+
+type PlainAlarm { id: AlarmId, owner: Int, deadline: Int, period: Int? }
+
+// The kernel's proofs take `next_deadline` on trust.
+test "each queue gives its earliest deadline, as alarms repeat, end and reuse each other's slots" (
+  seed: u32,
+) {
+  var rng = random.new(seed), alarms = Alarms.new(), plain = List<PlainAlarm>()
+  var queues = List.filled(3, Queue.new()), used = List.filled(3, 0)
+  for _ in 0..400 {
+    owner = rng.below(queues.size)
+    match rng.below(100) {
+      0..=59 => {
+        after = rng.between(1, 200)
+        period: Int? = if rng.below(2) == 0 { rng.between(1, 100) } else { none }
+        schedule = Schedule.new(used[owner], after, period)
+        id = alarms.add(edit queues[owner], :thread(Slot(owner)), :notify, schedule)
+        plain.push(PlainAlarm { id, owner, deadline: used[owner] + after, period })
+      }
+      60..=79 => if not plain.is_empty() {
+        canceled = plain.remove(rng.below(plain.size))
+        slot = alarms.find(canceled.id) else panic("it's still set")
+        alarms.remove(edit queues[canceled.owner], slot)
+      }
+      80..=98 => {
+        used[owner] += rng.below(30)
+        _ = alarms.fire_due(edit queues[owner], :thread(Id.from_number(0)), used[owner])
+        fired = fire_plainly(edit plain, owner, used[owner])
+        expect alarms.take_firings().map(firing => firing.alarm) == fired
+      }
+      else => {
+        alarms.remove_all(edit queues[owner])
+        plain.retain(alarm => alarm.owner != owner)
+      }
+    }
+
+    for each, queue in queues {
+      deadlines = plain.filter(alarm => alarm.owner == each).map(alarm => alarm.deadline)
+      expect alarms.next_deadline(queue) == (deadlines.min() else no_deadline)
+    }
+  }
+}
+
+// Returns the alarms that fire, by deadline and then in the order they were set.
+fn fire_plainly(edit alarms: List<PlainAlarm>, owner: Int, used: Int) -> List<AlarmId> {
+  due = alarms.filter(alarm => alarm.owner == owner and alarm.deadline <= used)
+  for edit alarm in alarms {
+    period = alarm.period else continue
+    while alarm.owner == owner and alarm.deadline <= used { alarm.deadline += period }
+  }
+
+  alarms.retain(alarm => alarm.owner != owner or alarm.deadline > used)
+  due.sorted_by(alarm => alarm.deadline).map(alarm => alarm.id)
 }
