@@ -57,7 +57,7 @@ An *overrun* is a period that got no firing of its own, because it ended within 
 ## How sums stay rare
 A tick only moves its own core's counter. At each sum, half the time that's left until a process's next deadline (plus the tolerance) is split into allowances for its running cores, and half is kept in reserve. A core that runs out, or a thread that wakes, draws on the reserve. A thread that sleeps or exits gives back what it didn't use. The next sum comes when a core runs out and the reserve is empty.
 
-So an alarm takes at worst about 2 + log2(amount / (tolerance + 1)) sums, including the one that sets it, and usually two or three if its cores run evenly. A process that spreads onto more cores than before can take extra ones.
+So an alarm takes at worst about 2 + log2(amount / (tolerance + 1)) sums, including the one that sets it, and usually two or three if its cores run evenly. A process that spreads onto more cores than before can take one more for each doubling of its cores.
 
 ## Speed
 bench/server.stet is a busy reporting server, with 2,000 jobs on 256 cores. Its 50 million sleeps and wakes, with 16 million firings, take 6 to 7 seconds and 1.6 MB, including its own scheduler.
@@ -74,17 +74,43 @@ bench/main.stet times simpler and more unusual loads. These have an alarm every 
 A run's cost follows its sums and firings, and not its ticks, so a tiny period with no tolerance makes a long run slow. Most refills aren't simulated one by one, though `refills` counts them all. src/timers.stet explains how for a process on one core, and src/gang.stet for one on several.
 
 ## What's proved, and what's tested
-Proved of one alarm's schedule (src/schedule.stet), given the time used:
+These are proved of the code that the package runs, on any number of cores and after any series of calls. They cover the calls that return, so they don't rule out a panic or an endless loop.
+
+**A process's total is exact.**
+- `used`, `check`, `exit_process` and every sum give its banked time plus its ticks on each core that it's on.
+- Only a run changes it. Sleeping, waking, moving and exiting don't, and a thread that leaves a core gains just the ticks that its process banks.
+- `run_core` charges that core's process and no other, for every tick unless its thread leaves the core. `run` and `run_until_firing` charge a tick for each core in each round, to every process that keeps its cores.
+
+**A process doesn't pass its tolerance unnoticed.** Each check plans for the deadline at the head of the process's queue of alarms. The *ceiling* is that deadline plus the tolerance, less one.
+- The banked time, the reserve, and all the cores' allowances and loans add up to the ceiling.
+- Between calls, the total isn't above the ceiling. When a run takes a sum, it's one tick above at most. That covers the instants, the timers' floors and scans, the agenda and the gangs' predictions.
+- A sum fires the head of the queue until that isn't due.
+
+**Each sum that the kernel takes by itself halves the time left** below the ceiling. If the process is on k times as many cores as any check has found it on, up to k halves are left.
+
+**An alarm reports each period once, and not early,** given the time used.
 - It's due exactly when its amount, or another whole period, has been used.
-- Each time it fires, the count that it reports brings its firings plus overruns to the whole periods consumed.
+- When it fires, its firings plus overruns grow by just the periods that it hadn't reported. A firing that's waiting keeps its place, and only its overruns change.
 
-Proved of each call on one process's account (src/account.stet), while it has an alarm:
-- A split shares out exactly the time that's left below the deadline plus the tolerance, and no more than half of it as allowances.
-- Whatever a core gets as it joins or is refilled comes out of the reserve, and whatever it gives back goes into it.
-- The ticks that a core reports as it leaves are banked once, and no other call changes the banked time.
+**A refused call changes nothing.** For `exit_process`, only its refusal is tested.
 
-The kernel that joins those parts is only tested: keeping each core's allowance, adding up totals, ordering interrupts, making refills in bulk, finding the next deadline, collecting firings and overruns, exits and limits. So the rules in NOTES.md, from end to end, are tested and not proved. tests/model.tests checks the first five after every step of random schedules, against a model that counts each tick, and tests/sums.tests checks the sixth.
+The claims on the public calls are in cpualarm.stet. proofs/books.stet defines their terms, and proofs/theorems.stet has `no_alarm_is_missed` and `each_sum_halves_the_time_left`. To read a file without its proofs, run `stet doc FILE --code`.
 
-tests/plain is a slower kernel that takes one interrupt at a time, and tests/same.tests checks that the package gives all the same answers on random calls. Three things are proved of that kernel's account alone: that moving between cores keeps its total, that no deadline passes its tolerance unnoticed, and that a sum halves the time left unless the process has spread to more cores.
+### Where the proofs stop
+These are only tested, so the rules in NOTES.md aren't proved from end to end:
+- That the head of a queue is its target's earliest alarm, no more than `max_ticks` away, and that only setting an alarm can bring it closer.
+- A thread's own alarms. Their timer is proved to be set for the right tick, but not that a run stops there.
+- That an alarm that's due fires when its process's last thread leaves its core.
+- That a limit stops its target for good, that nothing else takes a thread off its core during a run, and what a run charges in all to a process that loses a core.
+- The order of firings, that an alarm has only one waiting, and that `run_until_firing` ends at the first.
+- The counts in `sums` and `refills`, and the bound on all of an alarm's sums.
+- That ids aren't reused, and that a process's threads and alarms end with it.
 
-Overflow, indexes and the conditions that the proved parts put on their callers are checked at run time.
+| Test | What it checks |
+|-|-|
+| tests/model.tests | The first five rules, after every step of random schedules on up to 300 cores, against a model that counts each tick. It also judges firings that wait, their order, and where `run_until_firing` ends. |
+| tests/sums.tests | The sixth, for one-shot and repeating alarms, processes that spread, and each way to run the cores. |
+| tests/same.tests | That every answer is the same as that of tests/plain, a slower kernel that takes one interrupt at a time. |
+| src/alarms.tests | The queues, against a plain list. |
+
+Overflow, indexes and each `require` are checked at run time. So are four things that the proofs need of the free lists and the lists of threads: a slot that's reused is vacant, a thread that wakes has a live process, a process that exits is on no core, and a limit finds no running thread in its process's list once that has left its cores.
