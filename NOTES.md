@@ -1,22 +1,21 @@
 # Notes
 
-## Open questions
-- SPEC.md speaks of "the stated tolerance" but states none. Here the caller states it for the whole
-  kernel, in ticks of the process's own time, added over all its cores. Should each alarm have its own?
-- SPEC.md doesn't say what it is to "stop a job". Here a limit takes the job off its cores for good,
-  and the caller then exits it. Should a stopped job be able to get more time?
-- SPEC.md names no scheduler. Here the caller decides which thread runs on which core.
-
 ## Rules that must always hold
 1. My alarm never fires before its amount has been used. Time spent waiting doesn't count.
 2. My alarm never fires later than the tolerance, however my threads sleep, wake, move or exit.
 3. My process's total has every tick of its threads exactly once, including those that have exited.
 4. At each check, my alarm's firings plus its overruns equal the whole periods that were consumed.
-5. A job that its limit has stopped never uses another tick.
+5. A limit stops its target for good. It never uses another tick, and can't be given more time.
 6. Sums are rare: their number follows the logarithm of an alarm's amount, and not the ticks or the
    sleeps and wakes.
+7. My own program can add the package as README.md says, build with it and be released. I change
+   nothing in the package, and grant or trust nothing extra.
 
 ## Other rules
+- The caller states one tolerance for the whole kernel. It's in ticks of a process's own time, added
+  over all its cores.
+- The caller is the scheduler: it decides which thread runs on which core, and exits what a limit has
+  stopped.
 - Setting an alarm or a limit checks its target, so it can fire others that are due.
 - A process is checked when its last running thread sleeps or exits, if an alarm is due. That takes no sum.
 - `sums` counts the checks of a process that's on at least one core. It doesn't count calls of `used`.
