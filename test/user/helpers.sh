@@ -1,0 +1,26 @@
+# For scripts that use the package as a user does, from new programs outside the project.
+set -eu
+
+package=$PWD
+work=$(mktemp -d)
+trap 'rm -rf "$work"' EXIT
+
+# Prints README.md's block of code in a language.
+readme_block() {
+  awk -v start="\`\`\`$1" '/^```/ { inside = ($0 == start); next } inside' "$package/README.md"
+}
+
+# Makes a program whose source is on standard input, adds the package, and goes to its folder.
+new_program() {
+  stet new "$work/$1" tool empty
+  cd "$work/$1"
+  cat > src/main.stet
+  name=$(sed -n 's|.*`stet add PATH/TO/THIS/FOLDER \([^`]*\)`.*|\1|p' "$package/README.md")
+  stet add "$package" "$name"
+}
+
+# Runs a built program, which has to succeed and print just what's in the file.
+expect_output() {
+  "$1" > printed
+  diff "$2" printed
+}
