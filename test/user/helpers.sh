@@ -15,8 +15,14 @@ new_program() {
   stet new "$work/$1" tool empty
   cd "$work/$1"
   cat > src/main.stet
-  name=$(sed -n 's|.*`stet add PATH/TO/THIS/FOLDER \([^`]*\)`.*|\1|p' "$package/README.md")
-  stet add "$package" "$name"
+  package_name=$(sed -n 's|.*`stet add PATH/TO/THIS/FOLDER \([^`]*\)`.*|\1|p' "$package/README.md")
+  stet add "$package" "$package_name"
+}
+
+# Like new_program, for one of the project's own programs. Only its import line is changed.
+copy_program() {
+  sed 's|^import cpualarm|import local/cpualarm|' "$package/$2" > "$work/$1.stet"
+  new_program "$1" < "$work/$1.stet"
 }
 
 # Runs a built program, which has to succeed and print just what's in the file.
