@@ -5,9 +5,9 @@
 
 part moves, theorems
 
-import /src/account { Account, Grant }
-import /src/agenda { Agenda }
-import /src/rounds { Rounds }
+import ../src/account { Account, Grant }
+import ../src/agenda { Agenda }
+import ../src/rounds { Rounds }
 import ./forecast { Forecast, has_no_repeats }
 
 pub spec data Books { rounds: Rounds, agenda: Agenda, stays: List<Stay>, holders: List<Holder> }

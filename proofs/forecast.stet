@@ -3,9 +3,9 @@
 // A forecast gives each core the part of the reserve that its refills would draw. It's right if
 // those parts add up to the reserve, and the next sum comes as the first core goes past its part.
 
-import /src/account { Account }
-import /src/rounds { Rounds, Turn }
-import /src/timers { Timers }
+import ../src/account { Account }
+import ../src/rounds { Rounds, Turn }
+import ../src/timers { Timers }
 
 pub spec data Forecast {
   members: List<Int>,

@@ -6,7 +6,7 @@
 
 import sorted/numbers
 import ./account { Account }
-import /proofs/forecast { Forecast, first_end, last_place, next_place }
+import ../proofs/forecast { Forecast, first_end, last_place, next_place }
 import ./rounds { Instant, Rounds, Turn }
 import ./timers { Timers }
 
