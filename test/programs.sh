@@ -1,6 +1,6 @@
 #!/bin/sh
 # Programs give the same answers outside the project as they do inside it.
-. test/user/helpers.sh
+. tests/user/helpers.sh
 
 # Tries the program in a file, which has to print what's on standard input.
 try_program() (
@@ -24,13 +24,13 @@ invoices finished in 2,400,000 ticks
 14 sums in all
 END
 
-try_program test/user/sleeper.stet <<'END'
+try_program tests/user/sleeper.stet <<'END'
 0 firings while it slept
 due at 10, fired at 10, with 2 overruns
 the thread used 35
 END
 
-try_program test/user/limit.stet <<'END'
+try_program tests/user/limit.stet <<'END'
 the second thread exited with 30
 stop due at 100, fired at 100
 the process used 100

@@ -1,6 +1,6 @@
 #!/bin/sh
 # A new program that follows README.md builds, and prints what it shows.
-. test/user/helpers.sh
+. tests/user/helpers.sh
 
 cat > "$work/expected" <<'END'
 notify at 300072, with 2 overruns
