@@ -1,5 +1,5 @@
 #!/bin/sh
-# A new program that follows README.md builds, and prints what it shows.
+# A new program that follows README.md builds, prints what it shows, and can be released.
 . tests/user/helpers.sh
 
 cat > "$work/expected" <<'END'
@@ -13,3 +13,6 @@ readme_block stet > "$work/example.stet"
 new_program example < "$work/example.stet"
 stet build
 expect_output tmp/main "$work/expected"
+
+stet release --fresh
+expect_output out/main "$work/expected"
