@@ -1,5 +1,5 @@
 #!/bin/sh
-# Programs give the same answers outside the project as they do inside it.
+# Programs give the same answers outside the project as they do inside it, built or released.
 . tests/user/helpers.sh
 
 # Tries the program in a file, which has to print what's on standard input.
@@ -12,6 +12,8 @@ try_program() (
   expect_output "$work/$name.inside" "$work/$name.expected"
   stet build
   expect_output tmp/main "$work/$name.expected"
+  release_without_proofs
+  expect_output out/main "$work/$name.expected"
 )
 
 try_program demo/main.stet <<'END'

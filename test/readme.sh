@@ -14,5 +14,5 @@ new_program example < "$work/example.stet"
 stet build
 expect_output tmp/main "$work/expected"
 
-stet release --fresh
+release_without_proofs
 expect_output out/main "$work/expected"

@@ -30,3 +30,10 @@ expect_output() {
   "$1" > printed
   diff "$2" printed
 }
+
+# Releases a program that has no claims, with no results kept from earlier runs. That mustn't make it
+# prove the package's, which takes minutes. A `proved require` on any `pub` function would.
+release_without_proofs() {
+  stet release --fresh
+  grep 'claims: .* not proved here, because they all belong to packages' out/main.report
+}

@@ -1,0 +1,33 @@
+// A program that makes every call, and has a claim of its own that rests on the package's.
+import cpualarm { Kernel, ProcessId }
+
+// Lets a job run until its limit stops it, or for a million rounds.
+fn supervise(edit kernel: Kernel, job: ProcessId) -> Int {
+  thread = kernel.spawn_thread(job)
+  kernel.wake(thread, 0)
+  kernel.cancel(kernel.set_alarm(:thread(thread), after: 5, period: 5))
+  kernel.run_core(0, 10)
+  kernel.sleep(thread)
+  kernel.exit_thread(thread)
+
+  for core in 0..4 { kernel.wake(kernel.spawn_thread(job), core) }
+  kernel.run(10)
+  _ = kernel.run_until_firing(1_000_000)
+  kernel.check(:process(job))
+}
+
+fn set_budget(edit kernel: Kernel, job: ProcessId) {
+  claim if fails { identical(kernel, old kernel) }
+
+  kernel.set_limit(:process(job), after: 1000)
+}
+
+fn main() {
+  var kernel = Kernel.new(cores: 4)
+  job = kernel.spawn_process()
+  set_budget(edit kernel, job)
+  checked = supervise(edit kernel, job)
+
+  Console.print("{kernel.take_firings().size} firing, and idle: {kernel.thread_on(0) is none}")
+  Console.print("{checked}, {kernel.used(:process(job))} and {kernel.exit_process(job)} ticks")
+}
