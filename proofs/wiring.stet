@@ -21,7 +21,8 @@ proof fn a_gang_has_its_owners_cores(kernel: Kernel, index: u32) {
   spec gang = kernel.gangs[index]
   spec owner = kernel.gang_owner(index)
   claim 0 <= owner < kernel.processes.slots().size and kernel.books().fits(gang.forecast, owner)
-  claim gang.next_sum == gang.forecast.next_sum()
+  claim gang.is_in_order()
+    and gang.next_sum == gang.forecast.next_sum()
     and gang.last_to_draw == gang.forecast.last_to_draw()
   claim gang.cores.has(gang.last_to_draw)
     and gang.forecast.members.size >= 2
