@@ -184,7 +184,7 @@ pub spec fn Forecast.restarted(
 
 pub proof fn sorting_gives_the_cycle(gang: Forecast, instants: [Int]) {
   claim if gang.is_steady()
-      and instants.is_sorted()
+      and (every at in 1..instants.size { instants[at - 1] <= instants[at] })
       and is_permutation(
         instants,
         gang.members.map(core => gang.rounds.instant_of(gang.runs_out(core), core)),
@@ -250,6 +250,12 @@ proof fn cores_have_the_parts_of_their_places(gang: Forecast) {
   cores = gang.cycle.map(turn => turn.core)
   permutation_distinct(cores, gang.members, core => core)
   permutation_sum(cores, gang.members, core => gang.part(core))
+
+  // The sums agree place by place. A user's release needs this step, as slow/claims.sh shows.
+  prove every count in 0..cores.size + 1 {
+    cores[..count].sum(core => gang.part(core))
+      == range_list(0, count).sum(place => part_at(gang.account, place))
+  }
 }
 
 proof fn parts_add_up(account: Account) {

@@ -351,6 +351,17 @@ pub proof fn waiting_keeps_the_books(before: Books, after: Books) {
   prove every process in 0..after.holders.size { after.base(process) == before.base(process) }
 }
 
+pub proof fn keeping_the_books_charges_nothing(before: Books, after: Books) {
+  require after.keeps(before)
+  claim after.has_run_from(before)
+
+  prove every process in 0..after.holders.size {
+    if after.ring(process) == before.ring(process) { after.base(process) == before.base(process) }
+  } by {
+    sum_same(before.ring(process), core => after.run_by(core), core => before.run_by(core))
+  }
+}
+
 pub proof fn planning_keeps_the_books(before: Books, after: Books) {
   require before.is_sound()
     and identical(after, Books { ..before, agenda: after.agenda })
