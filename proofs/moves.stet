@@ -392,7 +392,7 @@ pub proof fn spawning_keeps_the_books(before: Books, after: Books, process: Int)
   }
 }
 
-spec fn Books.has_kept_cores(self, before: Books, process: Int) -> Bool {
+pub spec fn Books.has_kept_cores(self, before: Books, process: Int) -> Bool {
   (account, earlier) = (@account(process), before.account(process))
   @ring(process) == before.ring(process)
     and account.running == earlier.running
