@@ -213,6 +213,8 @@ pub proof fn rotating_gives_the_cycle(
 
   gang = before.restarted(account, rounds, cores, ticked)
   prove gang.cycle.map(turn => turn.core) == cores[ticked..] + cores[..ticked]
+
+  // Each of those two runs is in order, and the second comes a round later.
   prove every later in 0..cores.size {
     every earlier in 0..later { cores[earlier] <= cores[later] }
   }
@@ -249,6 +251,8 @@ proof fn cores_have_the_parts_of_their_places(gang: Forecast) {
 
   cores = gang.cycle.map(turn => turn.core)
   permutation_distinct(cores, gang.members, core => core)
+
+  // The parts can be added up in the cycle's order.
   permutation_sum(cores, gang.members, core => gang.part(core))
 
   // The sums agree place by place. A user's release needs this step, as slow/claims.sh shows.
@@ -307,6 +311,8 @@ pub proof fn the_last_part_is_the_rest(gang: Forecast, cores: [Int]) {
 
   a_gang_sums_when_its_reserve_is_spent(gang)
   last = gang.last_to_draw()
+
+  // `owed_to` only takes the last core's part out of the sum, and adds it back.
   sum_differs_at(
     gang.members,
     gang.members.find(last) else 0,

@@ -354,12 +354,6 @@ pub proof fn waiting_keeps_the_books(before: Books, after: Books) {
 pub proof fn keeping_the_books_charges_nothing(before: Books, after: Books) {
   require after.keeps(before)
   claim after.has_run_from(before)
-
-  prove every process in 0..after.holders.size {
-    if after.ring(process) == before.ring(process) { after.base(process) == before.base(process) }
-  } by {
-    sum_same(before.ring(process), core => after.run_by(core), core => before.run_by(core))
-  }
 }
 
 pub proof fn planning_keeps_the_books(before: Books, after: Books) {
@@ -385,6 +379,7 @@ pub proof fn spawning_keeps_the_books(before: Books, after: Books, process: Int)
 
   claim after.is_at_rest() and after.has_only_reset(before, process)
 
+  // No other process is touched.
   prove every other in 0..before.holders.size {
     if other != process {
       after.is_sound_for(other) and after.total(other) == before.total(other)
