@@ -1,5 +1,5 @@
 // How the kernel runs its cores. It skips from one interrupt to the next, and then makes the
-// refills that needed none.
+// refills, and counts the overruns, that needed none.
 
 part of cpualarm
 
@@ -24,6 +24,7 @@ fn Kernel.run_alone(edit self, core: Size, ticks: Ticks) {
   }
 
   @tick_alone(core, left)
+  @resume_alarms()
 }
 
 // Runs one core up to its next interrupt, for no more than `most` ticks, and returns how long it
@@ -133,6 +134,7 @@ fn Kernel.run_through_interrupts(edit self, last_round: Ticks, ends_at_firing: B
   }
 
   @finish_run()
+  @resume_alarms()
 }
 
 // Goes to the agenda's next instant and handles it, or returns false if there's none.
