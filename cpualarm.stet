@@ -321,6 +321,14 @@ pub fn Kernel.set_alarm(
   after: Amount,
   period: Amount? = none,
 ) -> ignorable AlarmId fails Refusal {
+  claim before Alarms.add(_, _, _, action, schedule) {
+    if (old self).is_at_rest() {
+      action is :notify
+        and (old self).has_used(target, schedule.deadline - after)
+        and schedule.period == (period else 0)
+    }
+  }
+
   @arm(target, :notify, after, period)
 }
 
@@ -328,6 +336,14 @@ pub fn Kernel.set_alarm(
 // cores and can't be woken, but its time can be read until the caller exits it.
 pub fn Kernel.set_limit(edit self, target: Target, after: Amount) -> ignorable AlarmId
     fails Refusal {
+  claim before Alarms.add(_, _, _, action, schedule) {
+    if (old self).is_at_rest() {
+      action is :stop
+        and (old self).has_used(target, schedule.deadline - after)
+        and schedule.period == 0
+    }
+  }
+
   @arm(target, :stop, after, none)
 }
 
