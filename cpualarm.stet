@@ -166,7 +166,7 @@ pub type Kernel {
     }
   }
 
-  claim every pub method except [exit_process] {
+  claim every pub method {
     if fails { identical(self, old self) }
   }
 
@@ -236,15 +236,7 @@ pub fn Kernel.sleep(edit self, thread: ThreadId) fails Refusal {
 // Ends a thread and its alarms, and returns the time that it used. That time stays in its process's
 // total.
 pub fn Kernel.exit_thread(edit self, thread: ThreadId) -> ignorable Int fails Refusal {
-  slot = @find_thread(thread)
-  if @threads.at(slot).state is :running { @put_to_sleep(slot) }
-  spec asleep = self
-  used = @thread_time(slot)
-  @alarms.remove_all(edit @threads.at(slot).queue)
-  @unlink_thread(slot)
-  @threads.remove(slot)
-  prove if (old self).is_at_rest() { @has_books_of(asleep) }
-  used
+  @end_thread(@find_thread(thread))
 }
 
 // Ends a process with all its threads and alarms, and returns its final total.
@@ -257,7 +249,7 @@ pub fn Kernel.exit_process(edit self, process: ProcessId) -> ignorable Int fails
       @is_at_rest() and @books().has_totals_of((old self).books())
     }
 
-    @exit_thread(@threads.id_at(@processes.at(slot).last_thread))
+    @end_thread(@processes.at(slot).last_thread)
   }
 
   if @processes.at(slot).account.running > 0 { panic("a process's list has all of its threads") }
