@@ -1,5 +1,21 @@
 # Notes
 
+## Open questions
+1. Should a process's repeating alarm go on taking sums while its firing waits to be taken? It does,
+   so a minute of nanosecond ticks on 256 cores, with a period of 1 ms and no tolerance, takes 46
+   million sums and 4 seconds for one firing. One sum as the run ends could count the overruns, as a
+   thread's are counted, but `sums` would then depend on how often the caller takes firings.
+2. Should `cancel` first fire what's already due? It doesn't, so with a tolerance of 100, a limit of
+   10 can be canceled at 100 ticks, and the job runs on with no firing. A repeating alarm loses its
+   last periods the same way. Firing them would cost a sum for each cancel. A caller who wants that
+   can call `check` first.
+3. Should `run_until_firing` accept more ticks than the counters have left? It doesn't, so on two or
+   more cores `run_until_firing(max_ticks)` is always refused, and no call says how many are left. With
+   nanosecond ticks, 1,024 cores are full after 26 days, busy or idle. It could run until a firing,
+   or until the counters are full.
+4. Should an id from another kernel be refused? It isn't: it can name this kernel's own process, which
+   `exit_process` then ends. Refusing it would take a name for each kernel, which the caller supplies.
+
 ## Rules that must always hold
 1. My alarm never fires before its amount has been used. Time spent waiting doesn't count.
 2. My alarm never fires later than the tolerance, however my threads sleep, wake, move or exit.

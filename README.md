@@ -43,7 +43,7 @@ A target is `:thread(id)` or `:process(id)`. A call that can't be done fails wit
 | `wake(thread, core)`, `sleep(thread)`, `thread_on(core)` | Puts a thread on an idle core, takes it off, or says who's there. |
 | `exit_thread(thread)`, `exit_process(process)` | Ends it and its alarms, and returns its final time. |
 | `run(ticks)`, `run_core(core, ticks)` | Lets all the cores run, or just one. |
-| `run_until_firing(ticks)` | Like `run`, but ends at the first firing, and returns how long it ran. |
+| `run_until_firing(ticks)` | Like `run`, but ends at the first firing, and returns how long it ran. That's 0 if a firing is already waiting. |
 | `set_alarm(target, after, period)` | Fires after that many more ticks, and repeats if there's a period. |
 | `set_limit(target, after)` | Fires once, and takes the target off its cores for good. |
 | `cancel(alarm)` | Cancels an alarm or a limit. |
@@ -73,10 +73,12 @@ bench/main.stet times simpler and more unusual loads. These have an alarm every 
 | A tick, if each one took a sum | 9 ns | 39 ns |
 | A short run, a sleep and a wake | 28 ns | 30 ns |
 
-A run's cost follows its sums and firings, and not its ticks, so a tiny period with no tolerance makes a long run slow. Most refills aren't simulated one by one, though `refills` counts them all. src/timers.stet explains how for a process on one core, and src/gang.stet for one on several.
+A run's cost follows its sums and firings, and not its ticks. A thread's overruns cost nothing, but a process's repeating alarm takes sums for every period that's longer than the tolerance, even while its firing waits. So a tiny period on a process, with little or no tolerance, makes a long run slow.
+
+Most refills aren't simulated one by one, though `refills` counts them all. src/timers.stet explains how for a process on one core, and src/gang.stet for one on several.
 
 ## What's proved, and what's tested
-These are proved of the code that the package runs, on any number of cores and after any series of calls. They cover the calls that return, so they don't rule out a panic or an endless loop.
+These are proved of the code that the package runs, on any number of cores and after any series of calls. They cover the calls that return, so they don't rule out a panic, an endless loop or a slow call.
 
 **A process's total is exact.**
 - `used`, `check`, `exit_process` and every sum give its banked time plus its ticks on each core that it's on.
@@ -91,17 +93,21 @@ These are proved of the code that the package runs, on any number of cores and a
 **Each sum that the kernel takes by itself halves the time left** below the ceiling. If the process is on k times as many cores as any check has found it on, up to k halves are left.
 
 **An alarm reports each period once, and not early,** given the time used.
-- It's due exactly when its amount, or another whole period, has been used.
+- It's set for the time that its target has used, plus its amount, and with the period that was asked for.
+- It's due exactly when its amount, or another whole period, has been used. A sum judges a process's alarms by the total that it found.
 - When it fires, its firings plus overruns grow by just the periods that it hadn't reported. A firing that's waiting keeps its place, and only its overruns change.
 
-**A refused call changes nothing.** For `exit_process`, only its refusal is tested.
+**A refused call changes nothing.**
 
 The claims on the public calls are in cpualarm.stet. proofs/books.stet defines their terms, and proofs/theorems.stet has `no_alarm_is_missed` and `each_sum_halves_the_time_left`. To read a file without its proofs, run `stet doc FILE --code`.
 
 ### Where the proofs stop
 These are only tested, so the rules in NOTES.md aren't proved from end to end:
 - That the head of a queue is its target's earliest alarm, no more than `max_ticks` away, and that only setting an alarm can bring it closer.
-- A thread's own alarms. Their timer is proved to be set for the right tick, but not that a run stops there.
+- A thread's own time, as `used`, `check` and `exit_thread` give it.
+- A thread's own alarms. Their timer is proved to be set for the right tick, but not that a run stops there, or that it counts their overruns as it ends.
+- That `take_firings` hands over every firing, and that `cancel` removes just its own alarm.
+- That a call is only refused when it can't be done, and that `wake` and `sleep` move the thread as asked.
 - That an alarm that's due fires when its process's last thread leaves its core.
 - That a limit stops its target for good, that nothing else takes a thread off its core during a run, and what a run charges in all to a process that loses a core.
 - The order of firings, that an alarm has only one waiting, and that `run_until_firing` ends at the first.
@@ -112,6 +118,7 @@ These are only tested, so the rules in NOTES.md aren't proved from end to end:
 |-|-|
 | tests/model.tests | The first five rules, after every step of random schedules on up to 300 cores, against a model that counts each tick. It also judges firings that wait, their order, and where `run_until_firing` ends. |
 | tests/sums.tests | The sixth, for one-shot and repeating alarms, processes that spread, and each way to run the cores. |
+| tests/long.tests | That threads' alarms report every period, however short, on runs too long to take a step for each. |
 | tests/same.tests | That every answer is the same as that of tests/plain, a slower kernel that takes one interrupt at a time. |
 | src/alarms.tests | The queues, against a plain list. |
 | test/readme.sh, test/programs.sh | The seventh rule. New programs outside the project add the package, and are built, released and run: the example above, the demo and two more. `stet test --scripts` runs these. |
@@ -119,4 +126,4 @@ These are only tested, so the rules in NOTES.md aren't proved from end to end:
 
 slow/claims.sh takes about three minutes, so the gate doesn't run it. Run it by hand from the project's top after you change the code or its proofs, or run `stet prove --prune`. A proof that passes in the project can still fail in a user's release.
 
-Overflow, indexes and each `require` are checked at run time. So are four things that the proofs need of the free lists and the lists of threads: a slot that's reused is vacant, a thread that wakes has a live process, a process that exits is on no core, and a limit finds no running thread in its process's list once that has left its cores.
+Overflow, indexes and each `require` are checked at run time. So are five things about the lists that the proofs don't follow: only a thread's alarm is paused for the rest of a run, a slot that's reused is vacant, a thread that wakes has a live process, a process that exits is on no core, and a limit finds no running thread in its process's list once that has left its cores.
