@@ -73,7 +73,7 @@ bench/main.stet times simpler and more unusual loads. These have an alarm every 
 | A tick, if each one took a sum | 9 ns | 39 ns |
 | A short run, a sleep and a wake | 28 ns | 30 ns |
 
-A run's cost follows its sums and firings, and not its ticks. A thread's overruns cost nothing, but a process's repeating alarm takes sums for every period that's longer than the tolerance, even while its firing waits. So a tiny period on a process, with little or no tolerance, makes a long run slow.
+A run's cost follows its sums and firings, and not its ticks. A thread's overruns cost nothing, but a process's repeating alarm takes sums in each period (or each tolerance, if that's longer), even while its firing waits. So a tiny period on a process, with little or no tolerance, makes a long run slow.
 
 Most refills aren't simulated one by one, though `refills` counts them all. src/timers.stet explains how for a process on one core, and src/gang.stet for one on several.
 
