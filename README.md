@@ -30,7 +30,7 @@ stop at 1000100, with 0 overruns
 1000100 ticks took 6 sums
 ```
 
-`stet release` of such a program takes a few seconds, even the first time, and needs no grants. It doesn't prove the package's claims again. To do that, run `stet prove deps`. That takes one to two minutes on four cores, and so does the first release of a program whose own claims rest on the package's.
+`stet release` of such a program takes a few seconds, even the first time, and needs no grants. It doesn't prove the package's claims again. To do that, run `stet prove deps`. That takes one to three minutes on four cores, and so does the first release of a program whose own claims rest on the package's.
 
 demo/main.stet is a small reporting server. Run it with `stet build demo/main.stet -o tmp/demo && tmp/demo`.
 
@@ -124,6 +124,6 @@ These are only tested, so the rules in NOTES.md aren't proved from end to end:
 | test/readme.sh, test/programs.sh | The seventh rule. New programs outside the project add the package, and are built, released and run: the example above, the demo and two more. `stet test --scripts` runs these. |
 | slow/claims.sh | That the package's claims can be proved in such a program, with no saved proofs, both by `stet prove deps` and by a release. |
 
-slow/claims.sh takes about three minutes, so the gate doesn't run it. Run it by hand from the project's top after you change the code or its proofs, or run `stet prove --prune`. A proof that passes in the project can still fail in a user's release.
+slow/claims.sh takes three to six minutes, so the gate doesn't run it. Run it by hand from the project's top after you change the code or its proofs, or run `stet prove --prune`. A proof that passes in the project can still fail in a user's release.
 
 Overflow, indexes and each `require` are checked at run time. So are five things about the lists that the proofs don't follow: only a thread's alarm is paused for the rest of a run, a slot that's reused is vacant, a thread that wakes has a live process, a process that exits is on no core, and a limit finds no running thread in its process's list once that has left its cores.
