@@ -5,15 +5,20 @@ import ./units { Amount, Deadline, Ticks, no_deadline }
 pub type Schedule {
   pub readonly deadline: Deadline,  // The first expiry that hasn't been reported.
   pub readonly period: Ticks,       // This is 0 for a one-shot alarm.
+  pub readonly tolerance: Ticks,    // How long after a deadline it may fire.
 }
 
-pub fn Schedule.new(used: Ticks, after: Amount, period: Amount?) -> Schedule {
+pub fn Schedule.new(used: Ticks, after: Amount, period: Amount?, tolerance: Ticks) -> Schedule {
   claim result.deadline == used + after and result.period == (period else 0)
+  claim result.tolerance == tolerance
 
-  Schedule { deadline: used + after, period: period else 0 }
+  Schedule { deadline: used + after, period: period else 0, tolerance }
 }
 
-pub fn Schedule.empty() -> Schedule { Schedule { deadline: no_deadline, period: 0 } }
+pub fn Schedule.empty() -> Schedule { Schedule { deadline: no_deadline, period: 0, tolerance: 0 } }
+
+// The latest time at which it may next fire.
+pub fn Schedule.cutoff(self) -> Int { @deadline + @tolerance }
 
 pub fn Schedule.is_due(self, used: Int) -> Bool {
   claim result == (@expiries(used) > 0)
@@ -28,6 +33,7 @@ pub inline fn Schedule.catch_up(edit self, used: Ticks) -> Int {
 
   // It isn't early, it won't fire again for the same time, and it doesn't skip a period or drift.
   claim old @deadline <= used < @deadline and @period == old @period
+  claim @tolerance == old @tolerance
   claim if @period == 0 {
     @deadline == no_deadline
   } else {
