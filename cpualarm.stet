@@ -125,7 +125,8 @@ type Since = Int where -max_ticks <= it <= max_ticks
 inline fn Core.thread_time(self, round: Ticks) -> Ticks { @used_before + (round - @since) }
 
 pub type Kernel {
-  // The most ticks that a process can use between an alarm's deadline and its firing.
+  // The most ticks that a process can use between an alarm's deadline and its firing, unless the
+  // alarm has a tolerance of its own.
   pub readonly tolerance: Ticks,
 
   // How many times a check has had to add up the counters of a process's cores.
@@ -138,6 +139,7 @@ pub type Kernel {
   timers: Timers,
   cores: List<Core>,
   most_solo: Ticks = 0,
+  loosest: Ticks = 0,  // The largest tolerance that any process's alarm has had.
   processes: Slab<Process> = Slab<Process>.new(Process {}),
   threads: Slab<Thread> = Slab<Thread>.new(Thread { process: no_slot }),
   alarms: Alarms = Alarms.new(),
@@ -307,36 +309,45 @@ pub fn Kernel.run_until_firing(edit self, ticks: Ticks) -> Int fails Refusal {
 
 // Sets an alarm that fires once the target has used `after` more ticks. With a period, it then
 // repeats, and a late firing doesn't move the later deadlines. This also checks the target.
+//
+// It has the kernel's tolerance unless it's given one. A thread's alarm is exact either way.
 pub fn Kernel.set_alarm(
   edit self,
   target: Target,
   after: Amount,
   period: Amount? = none,
+  tolerance: Ticks? = none,
 ) -> ignorable AlarmId fails Refusal {
   claim before Alarms.add(_, _, _, action, schedule) {
     if (old self).is_at_rest() {
       action is :notify
         and (old self).has_used(target, schedule.deadline - after)
         and schedule.period == (period else 0)
+        and schedule.tolerance == (old self).tolerance_for(target, tolerance)
     }
   }
 
-  @arm(target, :notify, after, period)
+  @arm(target, :notify, after, period, tolerance else @tolerance)
 }
 
 // Sets a one-shot alarm that also stops its target as it fires. The target's threads leave their
 // cores and can't be woken, but its time can be read until the caller exits it.
-pub fn Kernel.set_limit(edit self, target: Target, after: Amount) -> ignorable AlarmId
-    fails Refusal {
+pub fn Kernel.set_limit(
+  edit self,
+  target: Target,
+  after: Amount,
+  tolerance: Ticks? = none,
+) -> ignorable AlarmId fails Refusal {
   claim before Alarms.add(_, _, _, action, schedule) {
     if (old self).is_at_rest() {
       action is :stop
         and (old self).has_used(target, schedule.deadline - after)
         and schedule.period == 0
+        and schedule.tolerance == (old self).tolerance_for(target, tolerance)
     }
   }
 
-  @arm(target, :stop, after, none)
+  @arm(target, :stop, after, none, tolerance else @tolerance)
 }
 
 // Cancels an alarm, or returns false if it's no longer set. A firing that it has made is kept.
@@ -373,7 +384,7 @@ pub fn Kernel.take_firings(edit self) -> List<Firing> { @alarms.take_firings() }
 pub fn Kernel.used(self, target: Target) -> Int fails Refusal {
   claim if succeeds and @is_at_rest() and target is :process(id) { @has_total(id, result) }
 
-  // A process hasn't used up the tolerance after the deadline that its last check planned for.
+  // A process hasn't used up the tolerance of the alarm that its last check planned for.
   claim if succeeds
       and @is_at_rest()
       and target is :process(id)

@@ -319,3 +319,58 @@ test "a check stops a job whose limit is due, though the tolerance isn't up" {
   expect kernel.check(:process(job)) == 12
   expect kernel.take_times() == [(10, 12, 0)] and kernel.thread_on(0) is none
 }
+
+test "a tight warning and a tight limit are on time in a loose kernel" {
+  var kernel = Kernel.new(cores: 8, tolerance: 10_000)
+  (job, _) = kernel.start_job(8)
+  kernel.set_alarm(:process(job), after: 4000, tolerance: 0)
+  kernel.set_limit(:process(job), after: 5000, tolerance: 0)
+  expect kernel.run_until_firing(1_000_000) == 500
+  expect kernel.take_times() == [(4000, 4000, 0)]
+  expect kernel.run_until_firing(1_000_000) == 125
+  expect kernel.take_times() == [(5000, 5000, 0)]
+}
+
+test "a loose alarm doesn't delay a tight limit that comes after it" {
+  var kernel = Kernel.new(cores: 1)
+  (job, _) = kernel.start_job(1)
+  target = Target.process(job)
+  alarm = kernel.set_alarm(target, after: 100, tolerance: 1000)
+  limit = kernel.set_limit(target, after: 150)
+  kernel.run(2000)
+  [warning, stop] = kernel.take_firings() else panic("there are two firings")
+  expect warning.alarm == alarm and warning.due == 100 and 100 <= warning.used <= 150
+  expect stop == Firing { alarm: limit, target, action: :stop, due: 150, used: 150, overruns: 0 }
+  expect kernel.used(target) == 150
+}
+
+test "a loose alarm stays cheap until an exact limit is near" {
+  var kernel = Kernel.new(cores: 256)
+  (job, _) = kernel.start_job(256)
+  (million, trillion) = (1_000_000, 1_000_000_000_000)
+  kernel.set_alarm(:process(job), after: million, period: million, tolerance: 1000 * million)
+  kernel.set_limit(:process(job), after: trillion)
+  kernel.run(10_000 * million)
+  [warning, stop] = kernel.take_firings() else panic("there are two firings")
+  expect (warning.action, warning.due, warning.overruns) == (:notify, million, 999_999)
+  expect (stop.action, stop.due, stop.used, stop.overruns) == (:stop, trillion, trillion, 0)
+  expect kernel.sums < 5000
+}
+
+test "an alarm that's looser than the kernel still fires as the last thread leaves" {
+  var kernel = Kernel.new(cores: 1)
+  (job, threads) = kernel.start_job(1)
+  kernel.set_alarm(:process(job), after: 10, tolerance: each(100, max_ticks))
+  kernel.run(20)
+  kernel.sleep(threads[0])
+  expect kernel.take_times() == [(10, 20, 0)]
+}
+
+test "a thread's alarms are exact, whatever tolerance they're given" {
+  var kernel = Kernel.new(cores: 1)
+  (_, threads) = kernel.start_job(1)
+  kernel.set_alarm(:thread(threads[0]), after: 10, tolerance: max_ticks)
+  kernel.set_limit(:thread(threads[0]), after: 20, tolerance: 500)
+  kernel.run(1000)
+  expect kernel.take_times() == [(10, 10, 0), (20, 20, 0)]
+}

@@ -4,7 +4,7 @@
 // The spec lets an alarm fire anywhere in its tolerance, so the model judges the kernel's firings
 // and doesn't predict them.
 
-import cpualarm { Action, AlarmId, Firing, Kernel, ProcessId, Target, ThreadId }
+import cpualarm { Action, AlarmId, Firing, Kernel, ProcessId, Target, ThreadId, Ticks }
 import random { Rng }
 
 type Cores = Int where 1 <= it <= 9
@@ -15,6 +15,7 @@ type PlainAlarm {
   action: Action,
   first: Int,
   period: Int?,
+  tolerance: Int,
   serial: Int,
   reported: Int = 0,
 }
@@ -29,6 +30,7 @@ type World {
   rng: Rng,
   jobs: Int,
   tolerance: Int,
+  own_in_four: Int,  // How many alarms in four are given a tolerance.
   running: List<ThreadId?>,
   processes: List<ProcessId> = [],
   owners: Map<ThreadId, ProcessId> = Map(),
@@ -66,7 +68,8 @@ test "it keeps them on many busy cores, with wide jobs or many narrow ones" (see
 
 fn World.new(take rng: Rng, cores: Int, jobs: Int, tolerance: Int) -> World {
   kernel = Kernel.new(cores, tolerance)
-  World { kernel, rng, jobs, tolerance, running: List.filled(cores, none) }
+  own_in_four = [0, 1, 3][rng.below(3)]
+  World { kernel, rng, jobs, tolerance, own_in_four, running: List.filled(cores, none) }
 }
 
 fn World.play(edit self, steps: Int) {
@@ -202,13 +205,20 @@ fn World.set_alarm(edit self, target: Target) {
   after = 1 + @rng.below([20, 1000, 100 * width][@rng.below(3)])
   action: Action = if @rng.below(8) == 0 { :stop } else { :notify }
   period: Int? = if action is :notify and @rng.below(2) == 0 { 1 + @rng.below(after) } else { none }
+  given: Ticks? = if @rng.below(4) < @own_in_four {
+    @rng.below([1, 10, 200 * width][@rng.below(3)])
+  } else {
+    none
+  }
+
   id = match action {
-    :stop => @kernel.set_limit(target, after)
-    :notify => @kernel.set_alarm(target, after, period)
+    :stop => @kernel.set_limit(target, after, given)
+    :notify => @kernel.set_alarm(target, after, period, given)
   }
 
   first = @used[target] + after
-  @alarms[id] = PlainAlarm { target, action, first, period, serial: @alarms_set }
+  tolerance = if target is :thread(_) { 0 } else { given else @tolerance }
+  @alarms[id] = PlainAlarm { target, action, first, period, tolerance, serial: @alarms_set }
   @alarms_set += 1
 }
 
@@ -251,9 +261,10 @@ fn World.take_off_cores(edit self, target: Target) {
 }
 
 // Only a process that's running may be behind with its alarms.
-fn World.allowed_lag(self, target: Target) -> Int {
-  :process(process) = target else return 0
-  if @running.any(on => on is some(thread) and @owners[thread] == process) { @tolerance } else { 0 }
+fn World.allowed_lag(self, alarm: PlainAlarm) -> Int {
+  :process(process) = alarm.target else return 0
+  is_running = @running.any(on => on is some(thread) and @owners[thread] == process)
+  if is_running { alarm.tolerance } else { 0 }
 }
 
 // Returns the firings that are waiting, and leaves them there.
@@ -287,7 +298,7 @@ fn World.judge(edit self, firings: [Firing]) {
     expect firing.target == alarm.target and firing.action == alarm.action
     expect firing.due == alarm.first + alarm.reported * (alarm.period else 0)
     expect firing.due <= firing.used <= @used[alarm.target]
-    expect firing.used - firing.due <= if alarm.target is :thread(_) { 0 } else { @tolerance }
+    expect firing.used - firing.due <= alarm.tolerance
     expect firing.overruns >= 0
     alarm.reported += 1 + firing.overruns
     if firing.action is :stop {
@@ -301,7 +312,7 @@ fn World.judge(edit self, firings: [Firing]) {
   for _, alarm in @alarms {
     used = @used[alarm.target]
     expect alarm.reported <= alarm.expiries(used)
-    expect alarm.reported >= alarm.expiries(used - @allowed_lag(alarm.target))
+    expect alarm.reported >= alarm.expiries(used - @allowed_lag(alarm))
   }
 
   for id in @processes { expect @kernel.used(:process(id)) == @used[:process(id)] }

@@ -1,7 +1,7 @@
 // Makes the same random calls on the package's kernel and on the plain one, and compares every
 // answer, including the ids, the order of the firings, and the counts of sums and refills.
 
-import cpualarm { AlarmId, Kernel, ProcessId, Target, ThreadId, max_ticks }
+import cpualarm { AlarmId, Kernel, ProcessId, Target, ThreadId, Ticks, max_ticks }
 import idmap { Id }
 import random { Rng }
 import ./plain/kernel as plain
@@ -14,6 +14,7 @@ type Pair {
   plain: plain.Kernel,
   shape: Shape,
   rng: Rng,
+  own_in_four: Int,  // How many alarms in four are given a tolerance.
   processes: List<ProcessId> = [],
   threads: List<ThreadId> = [],  // Some of these threads have exited, and some alarms have ended.
   alarms: List<AlarmId> = [],
@@ -38,12 +39,12 @@ test "with times so long that the counters fill up" (seed: u32) {
 }
 
 fn compare(shape: Shape, take rng: Rng, steps: Int) {
-  tolerance =
-    [0, rng.below(4), rng.below(shape.scale), rng.below(shape.scale), max_ticks][rng.below(5)]
+  tolerance = any_tolerance(edit rng, shape.scale)
   var pair = Pair {
     fast: Kernel.new(shape.cores, tolerance),
     plain: plain.Kernel.new(shape.cores, tolerance),
     shape,
+    own_in_four: [0, 1, 3][rng.below(3)],
     rng,
   }
 
@@ -57,6 +58,10 @@ fn compare(shape: Shape, take rng: Rng, steps: Int) {
 
   for process in copy pair.processes { pair.exit_process(process) }
   pair.take_firings()
+}
+
+fn any_tolerance(edit rng: Rng, scale: Int) -> Int {
+  [0, rng.below(4), rng.below(scale), rng.below(scale), max_ticks][rng.below(5)]
 }
 
 fn Pair.step(edit self) {
@@ -125,12 +130,18 @@ fn Pair.wake(edit self, thread: ThreadId, core: Int) {
 fn Pair.set_alarm(edit self, target: Target) {
   width = if target is :thread(_) { 1 } else { @shape.cores.ceil_div(@shape.jobs) }
   longest = @shape.scale * width
+  tolerance: Ticks? = if @rng.below(4) < @own_in_four {
+    any_tolerance(edit @rng, longest)
+  } else {
+    none
+  }
+
   var alarm: AlarmId? = none
   if @rng.below(5) == 0 {
     after = @rng.between(1, 8 * longest)
-    alarm = @fast.set_limit(target, after) catch _ { none }
+    alarm = @fast.set_limit(target, after, tolerance) catch _ { none }
     expect alarm?.number()
-      == (@plain.set_limit(twin_target(target), after).number() catch _ { none })
+      == (@plain.set_limit(twin_target(target), after, tolerance).number() catch _ { none })
   } else {
     // The plain kernel's time follows the number of periods, so a run only has a few dozen.
     after = @rng.between(1, longest)
@@ -140,9 +151,9 @@ fn Pair.set_alarm(edit self, target: Target) {
       1 + longest / @rng.between(1, 1 << @rng.below(6))
     }
 
-    alarm = @fast.set_alarm(target, after, period) catch _ { none }
+    alarm = @fast.set_alarm(target, after, period, tolerance) catch _ { none }
     expect alarm?.number()
-      == (@plain.set_alarm(twin_target(target), after, period).number() catch _ { none })
+      == (@plain.set_alarm(twin_target(target), after, period, tolerance).number() catch _ { none })
   }
 
   if alarm is some(id) { @alarms.push(id) }

@@ -88,6 +88,29 @@ test "a process that spreads takes one more sum for each doubling of its cores" 
   expect job.kernel.sums <= 2 + halvings(amount, tolerance) + doublings
 }
 
+test "a loose alarm goes by its own tolerance, while a tight one is far off" (
+  seed: u32,
+  cores: Cores,
+  period_bits: Bits,
+  own: u16,
+  driver: Driver,
+) {
+  var job = Job.new(seed, cores, tolerance: each(0, 1 << 50), driver)
+  job.spread_to(cores)
+  period = 1 + job.rng.below(1 << period_bits)
+  job.kernel.set_limit(:process(job.process), after: 1 << 60, tolerance: 0)
+  job.kernel.set_alarm(:process(job.process), period, period, tolerance: own)
+
+  busy = 1 + job.rng.below(cores)
+  var periods = 0
+  while job.used < 8 * (period + own) {
+    job.step(busy, longest: (period + own) / 20)
+    periods += job.kernel.take_firings().sum(firing => 1 + firing.overruns)
+    expect (job.used - own) / period <= periods <= job.used / period
+    expect job.kernel.sums <= 1 + (periods + 1) * (1 + halvings(period, own))
+  }
+}
+
 test "one long run of even cores takes a few sums for each period" {
   (cores, period, periods) = (each(1, 2, 7, 64, 300), (1 << 40) + each(0, 12_345), 100)
   var job = Job.new(seed: 0, cores, tolerance: each(0, 10_000), driver: :together)

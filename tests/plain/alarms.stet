@@ -8,7 +8,7 @@ import ./schedule { Schedule }
 pub type AlarmId = Id<Alarm>
 
 // `serial` keeps alarms with the same deadline in the order they were set.
-pub type Alarm { target: Target, action: Action, schedule: Schedule, serial: Int }
+pub type Alarm { target: Target, action: Action, schedule: Schedule, tolerance: Int, serial: Int }
 
 // The alarms on one thread or process, by deadline and serial.
 pub type Queue { entries: SortedMap<(Int, Int), AlarmId> }
@@ -27,6 +27,13 @@ pub fn Queue.has_due(self, used: Int) -> Bool { @next_deadline() is some(due) an
 
 pub fn Alarms.new() -> Alarms { Alarms {} }
 
+// Returns the deadline and the tolerance of the alarm that has to fire soonest.
+pub fn Alarms.tightest(self, queue: Queue) -> (Int, Int)? {
+  var all = List<(Int, Int)>()
+  for entry in queue.entries.iter() { all.push((entry.key.0, @armed.at(entry.value).tolerance)) }
+  all.min_by(((deadline, tolerance)) => deadline + tolerance)
+}
+
 // Returns none if the alarm is no longer set.
 pub fn Alarms.target_of(self, id: AlarmId) -> Target? { @armed.get(id)?.target }
 
@@ -36,8 +43,9 @@ pub fn Alarms.add(
   target: Target,
   action: Action,
   schedule: Schedule,
+  tolerance: Int,
 ) -> AlarmId {
-  alarm = Alarm { target, action, schedule, serial: @next_serial }
+  alarm = Alarm { target, action, schedule, tolerance, serial: @next_serial }
   @next_serial += 1
   id = @armed.add(alarm)
   _ = queue.entries.put(alarm.key(), id)

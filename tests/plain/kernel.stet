@@ -84,7 +84,8 @@ type Occupant {
 }
 
 pub type Kernel {
-  // The most ticks that a process can use between an alarm's deadline and its firing.
+  // The most ticks that a process can use between an alarm's deadline and its firing, unless the
+  // alarm has a tolerance of its own.
   pub readonly tolerance: Ticks,
 
   // How many times a check has had to add up the counters of a process's cores.
@@ -186,15 +187,20 @@ pub fn Kernel.set_alarm(
   target: Target,
   after: Amount,
   period: Amount? = none,
+  tolerance: Ticks? = none,
 ) -> ignorable AlarmId fails Refusal {
-  @arm(target, :notify, after, period)
+  @arm(target, :notify, after, period, tolerance else @tolerance)
 }
 
 // Sets a one-shot alarm that also stops its target as it fires. The target's threads leave their
 // cores and can't be woken, but its time can be read until the caller exits it.
-pub fn Kernel.set_limit(edit self, target: Target, after: Amount) -> ignorable AlarmId
-    fails Refusal {
-  @arm(target, :stop, after, none)
+pub fn Kernel.set_limit(
+  edit self,
+  target: Target,
+  after: Amount,
+  tolerance: Ticks? = none,
+) -> ignorable AlarmId fails Refusal {
+  @arm(target, :stop, after, none, tolerance else @tolerance)
 }
 
 // Cancels an alarm, or returns false if it's no longer set. A firing that it has made is kept.
@@ -244,14 +250,21 @@ fn Kernel.refuse_if_missing(self, target: Target) fails Refusal {
   }
 }
 
-fn Kernel.arm(edit self, target: Target, action: Action, after: Amount, period: Amount?) -> AlarmId
-    fails Refusal {
+fn Kernel.arm(
+  edit self,
+  target: Target,
+  action: Action,
+  after: Amount,
+  period: Amount?,
+  tolerance: Ticks,
+) -> AlarmId fails Refusal {
   @refuse_if_missing(target)
   used = @fire_due(target)
   schedule = Schedule.new(used, after, period)
   alarm = match target {
-    :thread(thread) => @alarms.add(edit @threads.at(thread).queue, target, action, schedule)
-    :process(process) => @alarms.add(edit @processes.at(process).queue, target, action, schedule)
+    :thread(thread) => @alarms.add(edit @threads.at(thread).queue, target, action, schedule, 0)
+    :process(process) =>
+      @alarms.add(edit @processes.at(process).queue, target, action, schedule, tolerance)
   }
 
   @plan(target, used)
@@ -359,7 +372,8 @@ fn Kernel.plan_thread(edit self, id: ThreadId) {
 
 fn Kernel.plan_process(edit self, id: ProcessId, used: Int) {
   edit process = @processes.at(id)
-  process.account.split(@counters, used, process.queue.next_deadline(), @tolerance)
+  tightest = @alarms.tightest(process.queue)
+  process.account.split(@counters, used, tightest?.0, tightest?.1 else 0)
   (running, is_stopped) = (process.account.stays.size, process.is_stopped)
   for slot in reverse 0..running {
     core = @processes.at(id).account.stays[slot].core
