@@ -79,7 +79,6 @@ pub type Process {
   last_thread: Slot = no_slot,
   queue: Queue = Queue.new(),
   tag: u32 = 0,
-  is_stopped: Bool = false,
 }
 
 pub type Thread {
@@ -93,7 +92,7 @@ pub type Thread {
   state: ThreadState = :asleep,
 }
 
-type ThreadState = asleep | running | stopped
+type ThreadState = asleep | running
 
 Process is Tagged {
   fn get_tag(self) -> u32 { @tag }
@@ -208,8 +207,7 @@ pub fn Kernel.spawn_process(edit self) -> ProcessId {
 // Makes a thread that's asleep.
 pub fn Kernel.spawn_thread(edit self, process: ProcessId) -> ThreadId fails Refusal {
   owner = @find_process(process)
-  state: ThreadState = if @processes.at(owner).is_stopped { :stopped } else { :asleep }
-  slot = @threads.add(Thread { process: owner, state })
+  slot = @threads.add(Thread { process: owner })
   @link_threads(@processes.at(owner).last_thread, slot)
   @processes.at(owner).last_thread = slot
   prove @has_books_of(old self)
@@ -219,11 +217,9 @@ pub fn Kernel.spawn_thread(edit self, process: ProcessId) -> ThreadId fails Refu
 // Puts a sleeping thread on an idle core.
 pub fn Kernel.wake(edit self, thread: ThreadId, core: Int) fails Refusal {
   slot = @find_thread(thread)
-  state = @threads.at(slot).state
-  if state is not :asleep {
-    fail if state is :stopped { :stopped } else { :already_running }
-  }
-
+  sleeper = @threads.at(slot)
+  if sleeper.queue.is_held() or @processes.at(sleeper.process).queue.is_held() { fail :stopped }
+  if sleeper.state is :running { fail :already_running }
   if not 0 <= core < @cores.size { fail :no_such_core }
   if @cores[core].thread != no_slot { fail :core_busy }
   @occupy(core, slot)
@@ -353,7 +349,7 @@ pub fn Kernel.set_limit(
 // Cancels an alarm, or returns false if it's no longer set. A firing that it has made is kept.
 pub fn Kernel.cancel(edit self, alarm: AlarmId) -> ignorable Bool {
   // The interrupts are left as they are. One may now come too soon, and will find nothing due.
-  slot = @alarms.find(alarm) else return false
+  :armed(slot) = @alarms.find(alarm) else return false
   match @alarms.owner_of(slot) {
     :thread(thread) => @alarms.remove(edit @threads.at(thread).queue, slot)
     :process(process) => @alarms.remove(edit @processes.at(process).queue, slot)

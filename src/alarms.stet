@@ -8,6 +8,8 @@
 // deadline plus that alarm's tolerance. The two orders are the same until a queue's tolerances
 // differ, so only then does it keep a second heap, which lasts until the queue is empty.
 
+part limits
+
 import idmap { Id }
 import ../cpualarm { Action, Firing, Target }
 import ./schedule { Schedule }
@@ -18,6 +20,9 @@ pub type AlarmId = Id<Alarm>
 
 pub type Owner = thread(Slot) | process(Slot)
 
+// Where an alarm is kept. Only a limit that holds its target is in `held`.
+pub type Place = armed(Slot) | held(Slot)
+
 // An alarm's serial keeps those with the same deadline in the order they were set. Serials go up in
 // steps, and two flags are kept in the bits below, since that makes an alarm 8 bytes smaller.
 const limit_flag = 1
@@ -26,6 +31,7 @@ const serial_step = 4
 
 pub type Alarm {
   schedule: Schedule,
+  id: AlarmId = Id.from_number(0),
   serial: Int = 0,
   owner: Slot = no_slot,
   last_firing: u32 = 0,  // How many firings came before its latest one. This wraps, like `taken`.
@@ -50,6 +56,7 @@ Alarm is Tagged {
 pub type Queue {
   root: Slot = no_slot,
   tightest: Slot = no_slot,  // The root of its heap in order of cutoff, if it has one.
+  holder: Slot = no_slot,    // The first of the limits that hold its target.
 }
 
 // The list of firings starts with this much room, so that it seldom has to grow.
@@ -57,6 +64,8 @@ const usual_firings = 32
 
 pub type Alarms {
   armed: Slab<Alarm>,
+  held: Slab<Alarm>,
+  moved: Map<AlarmId, Place> = Map(),
   pending: List<Firing> = [],
   taken: u32 = 0,  // How many firings came before those that are pending.
   next_serial: Int = 0,
@@ -66,7 +75,8 @@ pub type Alarms {
 pub fn Queue.new() -> Queue { Queue {} }
 
 pub fn Alarms.new() -> Alarms {
-  Alarms { armed: Slab<Alarm>.new(Alarm { schedule: Schedule.empty() }) }
+  placeholder = Alarm { schedule: Schedule.empty() }
+  Alarms { armed: Slab<Alarm>.new(placeholder), held: Slab<Alarm>.new(placeholder) }
 }
 
 // Returns `no_deadline` if the queue is empty.
@@ -87,8 +97,10 @@ pub inline fn Alarms.has_due(self, queue: Queue, used: Int) -> Bool {
   @armed.at(queue.root).schedule.is_due(used)
 }
 
-// Returns none if the alarm is no longer set.
-pub inline fn Alarms.find(self, id: AlarmId) -> Slot? { @armed.find(id) }
+// Returns none if the alarm has ended.
+pub inline fn Alarms.find(self, id: AlarmId) -> Place? {
+  if @armed.find(id) is some(slot) { :armed(slot) } else { @moved.get(id) }
+}
 
 pub inline fn Alarms.owner_of(self, slot: Slot) -> Owner {
   alarm = @armed.at(slot)
@@ -110,7 +122,9 @@ pub inline fn Alarms.add(
   slot = @armed.add(Alarm { schedule, serial: @next_serial | flags, owner: owner_slot })
   @next_serial += serial_step
   @enqueue(edit queue, slot)
-  @armed.id_at(slot)
+  id = @armed.id_at(slot)
+  @armed.at(slot).id = id
+  id
 }
 
 pub inline fn Alarms.remove(edit self, edit queue: Queue, slot: Slot) {
@@ -120,6 +134,7 @@ pub inline fn Alarms.remove(edit self, edit queue: Queue, slot: Slot) {
 
 pub fn Alarms.remove_all(edit self, edit queue: Queue) {
   while queue.root != no_slot { @remove(edit queue, queue.root) }
+  while queue.is_held() { @let_go(edit queue, queue.holder) }
 }
 
 // Starts to load the alarms that `fire_due` will read.
@@ -129,20 +144,25 @@ pub inline fn Alarms.prefetch(self, queue: Queue) {
 }
 
 // Fires every alarm in the queue whose deadline `used` has reached. Returns true if one was a
-// limit. If the queue is a thread's, this may pause some of them.
+// limit, which now holds the target. If the queue is a thread's, this may pause some of them.
 pub inline fn Alarms.fire_due(edit self, edit queue: Queue, target: Target, used: Ticks) -> Bool {
   claim not @has_due(queue, used) and @has_only_reported(old self, target, used)
+  claim queue.is_held() == (result or (old queue).is_held())
 
   var has_hit_limit = false
   while @has_due(queue, used) {
     slot = queue.root
+    if @armed.at(slot).has(limit_flag) {
+      @hold(edit queue, @armed.at(slot))
+      has_hit_limit = true
+    }
+
     waiting = @pending.size
     @fire(slot, target, used)
     is_overrun = @pending.size == waiting
 
     alarm = @armed.at(slot)
     if alarm.schedule.period == 0 {
-      if alarm.has(limit_flag) { has_hit_limit = true }
       @remove(edit queue, slot)
     } else if is_overrun and alarm.has(thread_flag) {
       @dequeue(edit queue, slot)

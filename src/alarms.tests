@@ -43,7 +43,7 @@ test "each queue gives its earliest deadline and cutoff, as alarms repeat, end a
       }
       60..=79 => if not plain.is_empty() {
         canceled = plain.remove(rng.below(plain.size))
-        slot = alarms.find(canceled.id) else panic("it's still set")
+        :armed(slot) = alarms.find(canceled.id) else panic("it's still set")
         alarms.remove(edit queues[canceled.owner], slot)
       }
       80..=98 => {
@@ -83,4 +83,17 @@ fn fire_plainly(edit alarms: List<PlainAlarm>, owner: Int, used: Int) -> List<Al
 
   alarms.retain(alarm => alarm.owner != owner or alarm.deadline > used)
   due.sorted_by(alarm => alarm.deadline).map(alarm => alarm.id)
+}
+
+test "a limit that has fired is kept until its target ends, and no longer" {
+  var alarms = Alarms.new(), queue = Queue.new(), limits = List<AlarmId>()
+  for after in 1..=3 {
+    limits.push(alarms.add(edit queue, :process(1), :stop, Schedule.new(0, after, none, 10)))
+  }
+
+  expect alarms.fire_due(edit queue, :process(Id.from_number(0)), used: 2) and queue.is_held()
+  expect limits.map(id => alarms.find(id) is :held(_)) == [true, true, false]
+  alarms.remove_all(edit queue)
+  expect limits.all(id => alarms.find(id) is none) and alarms.moved.is_empty()
+  expect queue == Queue.new()
 }
