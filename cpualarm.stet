@@ -350,7 +350,7 @@ pub fn Kernel.set_limit(
 pub fn Kernel.cancel(edit self, alarm: AlarmId) -> ignorable Bool {
   // The interrupts are left as they are. One may now come too soon, and will find nothing due.
   :armed(slot) = @alarms.find(alarm) else return false
-  match @alarms.owner_of(slot) {
+  match @alarms.owner_of(:armed(slot)) {
     :thread(thread) => @alarms.remove(edit @threads.at(thread).queue, slot)
     :process(process) => @alarms.remove(edit @processes.at(process).queue, slot)
   }
@@ -397,6 +397,19 @@ pub fn Kernel.used(self, target: Target) -> Int fails Refusal {
     :thread(thread) => @thread_time(@find_thread(thread))
     :process(process) => @process_time(@find_process(process))
   }
+}
+
+// Returns an alarm's next deadline, less the exact time that its target has used. That's 0 or less
+// if it's due, or is a limit that holds its target. It's none for a one-shot alarm that has fired,
+// for anything canceled, and once the target has exited. Like `used`, this isn't counted in `sums`.
+pub fn Kernel.time_left(self, alarm: AlarmId) -> Int? {
+  claim (result is none) == (@alarms.find(alarm) is none)
+  claim if @is_at_rest() and @alarms.find(alarm) is some(place) and result is some(left) {
+    @has_owner_used(@alarms.owner_of(place), @alarms.schedule_of(place).deadline - left)
+  }
+
+  place = try @alarms.find(alarm)
+  @alarms.schedule_of(place).deadline - @time_of(@alarms.owner_of(place))
 }
 
 // Returns the thread that's running on a core, or none if the core is idle.

@@ -323,12 +323,14 @@ test "a check stops a job whose limit is due, though the tolerance isn't up" {
 test "a tight warning and a tight limit are on time in a loose kernel" {
   var kernel = Kernel.new(cores: 8, tolerance: 10_000)
   (job, _) = kernel.start_job(8)
-  kernel.set_alarm(:process(job), after: 4000, tolerance: 0)
-  kernel.set_limit(:process(job), after: 5000, tolerance: 0)
+  alarm = kernel.set_alarm(:process(job), after: 4000, tolerance: 0)
+  limit = kernel.set_limit(:process(job), after: 5000, tolerance: 0)
   expect kernel.run_until_firing(1_000_000) == 500
   expect kernel.take_times() == [(4000, 4000, 0)]
+  expect kernel.time_left(alarm) is none and kernel.time_left(limit) == 1000
   expect kernel.run_until_firing(1_000_000) == 125
   expect kernel.take_times() == [(5000, 5000, 0)]
+  expect kernel.time_left(limit) == 0
 }
 
 test "a loose alarm doesn't delay a tight limit that comes after it" {
@@ -373,4 +375,32 @@ test "a thread's alarms are exact, whatever tolerance they're given" {
   kernel.set_limit(:thread(threads[0]), after: 20, tolerance: 500)
   kernel.run(1000)
   expect kernel.take_times() == [(10, 10, 0), (20, 20, 0)]
+}
+
+test "time left goes by the next deadline, and asking fires nothing and takes no sum" {
+  var kernel = Kernel.new(cores: 2, tolerance: 100)
+  (job, threads) = kernel.start_job(2)
+  shared = kernel.set_alarm(:process(job), after: 10, period: 50)
+  own = kernel.set_alarm(:thread(threads[0]), after: 10, period: 7)
+  kernel.run(15)
+  expect kernel.time_left(shared) == -20 and kernel.time_left(own) == 2
+  expect kernel.sums == 1 and kernel.take_times() == [(10, 10, 0)]
+  kernel.check(:process(job))
+  expect kernel.time_left(shared) == 30
+  kernel.cancel(shared)
+  kernel.exit_thread(threads[0])
+  expect kernel.time_left(shared) is none and kernel.time_left(own) is none
+}
+
+test "a limit that has fired has time left until its target exits, whatever is set after it" {
+  var kernel = Kernel.new(cores: 1)
+  (job, threads) = kernel.start_job(1)
+  target = each(Target.process(job), Target.thread(threads[0]))
+  limit = kernel.set_limit(target, after: 10)
+  kernel.run(100)
+  later = kernel.set_limit(target, after: 5)
+  expect kernel.time_left(limit) == 0 and kernel.time_left(later) == 5
+  kernel.exit_process(job)
+  _ = kernel.start_job(1)
+  expect kernel.time_left(limit) is none and kernel.time_left(later) is none
 }

@@ -102,10 +102,19 @@ pub inline fn Alarms.find(self, id: AlarmId) -> Place? {
   if @armed.find(id) is some(slot) { :armed(slot) } else { @moved.get(id) }
 }
 
-pub inline fn Alarms.owner_of(self, slot: Slot) -> Owner {
-  alarm = @armed.at(slot)
+inline fn Alarms.at(self, place: Place) -> read Alarm {
+  match place {
+    :armed(slot) => @armed.at(slot)
+    :held(slot) => @held.at(slot)
+  }
+}
+
+pub inline fn Alarms.owner_of(self, place: Place) -> Owner {
+  alarm = @at(place)
   if alarm.has(thread_flag) { :thread(alarm.owner) } else { :process(alarm.owner) }
 }
+
+pub inline fn Alarms.schedule_of(self, place: Place) -> Schedule { @at(place).schedule }
 
 pub inline fn Alarms.add(
   edit self,

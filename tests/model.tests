@@ -20,6 +20,11 @@ type PlainAlarm {
   reported: Int = 0,
 }
 
+fn PlainAlarm.time_left(self, used: Int) -> Int? {
+  if @action is :notify and @period is none and @reported > 0 { return none }
+  @first + @reported * (@period else 0) - used
+}
+
 fn PlainAlarm.expiries(self, used: Int) -> Int {
   if used < @first { return 0 }
   if @period is some(period) { 1 + (used - @first) / period } else { 1 }
@@ -226,7 +231,9 @@ fn World.cancel(edit self) {
   if @alarms.is_empty() { return }
   id = @alarms.key_at(@rng.below(@alarms.size))
   expect @kernel.cancel(id) == (@alarms[id].period is not none or @alarms[id].reported == 0)
+  if @alarms[id].action is :stop and @alarms[id].reported > 0 { return }
   @alarms.swap_remove(id)
+  expect @kernel.time_left(id) is none
 }
 
 fn World.check(edit self, target: Target) {
@@ -252,6 +259,13 @@ fn World.exit_process(edit self, process: ProcessId) {
 
 fn World.charged_for(self, thread: ThreadId) -> [Target; 2] {
   [:thread(thread), :process(@owners[thread])]
+}
+
+fn World.has_exited(self, target: Target) -> Bool {
+  match target {
+    :thread(thread) => not @owners.has(thread)
+    :process(process) => not @processes.has(process)
+  }
 }
 
 fn World.take_off_cores(edit self, target: Target) {
@@ -309,8 +323,10 @@ fn World.judge(edit self, firings: [Firing]) {
   }
 
   @waiting = copy firings
-  for _, alarm in @alarms {
+  for id, alarm in @alarms {
     used = @used[alarm.target]
+    expect @kernel.time_left(id)
+      == if @has_exited(alarm.target) { none } else { alarm.time_left(used) }
     expect alarm.reported <= alarm.expiries(used)
     expect alarm.reported >= alarm.expiries(used - @allowed_lag(alarm))
   }
