@@ -69,6 +69,19 @@ Refusal is Shown {
   }
 }
 
+// Why `extend` was refused, which changes nothing either. These aren't cases of Refusal, so that a
+// `match` on all of those stays complete.
+pub type ExtensionRefusal = no_such_limit | too_much_time
+
+ExtensionRefusal is Shown {
+  fn text(self) -> Text {
+    match self {
+      :no_such_limit => "that isn't a limit, or it was canceled, or its target has exited"
+      :too_much_time => "a limit can't have more than max_ticks left"
+    }
+  }
+}
+
 // Process, Thread and Alarm are only public because their ids' types name them.
 pub type Alarm = alarms.Alarm
 
@@ -161,7 +174,7 @@ pub type Kernel {
   }
 
   // Each sum that the kernel takes by itself is exact, isn't late, and has halved the time left.
-  claim every pub method except [check, set_alarm, set_limit] {
+  claim every pub method except [check, set_alarm, set_limit, extend] {
     before Kernel.fire_process_alarms(kernel, slot, used) {
       if (old self).is_at_rest() { kernel.books().is_timely_sum(slot, used) }
     }
@@ -327,7 +340,7 @@ pub fn Kernel.set_alarm(
 }
 
 // Sets a one-shot alarm that also stops its target as it fires. The target's threads leave their
-// cores and can't be woken, but its time can be read until the caller exits it.
+// cores, and can't be woken while the limit holds it, which is until `extend` gives it enough time.
 pub fn Kernel.set_limit(
   edit self,
   target: Target,
@@ -346,7 +359,31 @@ pub fn Kernel.set_limit(
   @arm(target, :stop, after, none, tolerance else @tolerance)
 }
 
-// Cancels an alarm, or returns false if it's no longer set. A firing that it has made is kept.
+// Adds to a limit's deadline, before or after it has fired, and then checks its target. A limit
+// that holds its target lets go once its deadline is beyond the time used, and will then fire
+// again.
+pub fn Kernel.extend(edit self, limit: AlarmId, amount: Amount) fails ExtensionRefusal {
+  place = @alarms.find(limit) else fail :no_such_limit
+  if not @alarms.is_limit(place) { fail :no_such_limit }
+  owner = @alarms.owner_of(place)
+  used = @time_of(owner)
+  if @alarms.schedule_of(place).deadline - used + amount > max_ticks { fail :too_much_time }
+
+  match owner {
+    :thread(slot) => {
+      edit thread = @threads.at(slot)
+      @alarms.extend(edit thread.queue, place, amount, used)
+      if thread.state is :running { @set_thread_timer(thread.used_or_core, thread.queue) }
+    }
+    :process(slot) => {
+      @alarms.extend(edit @processes.at(slot).queue, place, amount, used)
+      @check_process(slot)
+    }
+  }
+}
+
+// Cancels an alarm, or returns false if it has ended or is a limit that holds its target. A firing
+// that it has made is kept.
 pub fn Kernel.cancel(edit self, alarm: AlarmId) -> ignorable Bool {
   // The interrupts are left as they are. One may now come too soon, and will find nothing due.
   :armed(slot) = @alarms.find(alarm) else return false

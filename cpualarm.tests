@@ -404,3 +404,151 @@ test "a limit that has fired has time left until its target exits, whatever is s
   _ = kernel.start_job(1)
   expect kernel.time_left(limit) is none and kernel.time_left(later) is none
 }
+
+test "a limit can be extended before and after it fires, and each stop has its own firing" {
+  var kernel = Kernel.new(cores: 4)
+  (job, _) = kernel.start_job(4)
+  target = Target.process(job)
+  limit = kernel.set_limit(target, after: 1000)
+  kernel.run(100)
+  expect kernel.time_left(limit) == 600
+  kernel.extend(limit, 200)
+  expect kernel.time_left(limit) == 800
+  kernel.run(1000)
+  expect kernel.used(target) == 1200
+
+  fifth = kernel.spawn_thread(job)
+  expect kernel.wake(fifth, 0) fails :stopped
+  kernel.extend(limit, 300)
+  kernel.run(50)
+  for core in 0..4 { expect kernel.thread_on(core) is none }
+  expect kernel.time_left(limit) == 300
+
+  kernel.wake(fifth, 0)
+  kernel.run(1000)
+  expect kernel.take_firings() == [
+    Firing { alarm: limit, target, action: :stop, due: 1200, used: 1200, overruns: 0 },
+    Firing { alarm: limit, target, action: :stop, due: 1500, used: 1500, overruns: 0 },
+  ]
+}
+
+test "ticks past the deadline are paid from extensions, and the limit holds until they're paid" {
+  var kernel = Kernel.new(cores: 1, tolerance: 100)
+  (job, threads) = kernel.start_job(1)
+  limit = kernel.set_limit(:process(job), after: 10)
+  kernel.run(60)
+  kernel.check(:process(job))
+  expect kernel.take_times() == [(10, 60, 0)] and kernel.time_left(limit) == -50
+  for (amount, left) in [(20, -30), (30, 0)] {
+    kernel.extend(limit, amount)
+    expect kernel.time_left(limit) == left
+    expect kernel.wake(threads[0], 0) fails :stopped
+    expect kernel.take_firings().is_empty()
+  }
+
+  kernel.extend(limit, 1)
+  expect kernel.time_left(limit) == 1
+  kernel.wake(threads[0], 0)
+  kernel.run(1000)
+  [stop] = kernel.take_firings() else panic("there is one firing")
+  expect (stop.action, stop.due, stop.overruns) == (:stop, 61, 0) and 61 <= stop.used <= 161
+}
+
+test "extending moves the deadline first, and then checks the target" {
+  var kernel = Kernel.new(cores: 1, tolerance: 100)
+  (job, threads) = kernel.start_job(1)
+  limit = kernel.set_limit(:process(job), after: 10)
+  kernel.run(60)
+  expect kernel.take_firings().is_empty() and kernel.time_left(limit) == -50
+  if each(true, false) {
+    kernel.extend(limit, 100)
+    expect kernel.take_firings().is_empty() and kernel.thread_on(0) == threads[0]
+    expect kernel.time_left(limit) == 50
+  } else {
+    kernel.extend(limit, 20)
+    expect kernel.take_times() == [(30, 60, 0)] and kernel.thread_on(0) is none
+    expect kernel.time_left(limit) == -30
+  }
+}
+
+// Takes firings that all have to be stops, and returns each one's limit, deadline and time.
+fn Kernel.take_stops(edit self) -> List<(AlarmId, Int, Int)> {
+  firings = @take_firings()
+  expect firings.all(firing => firing.action is :stop and firing.overruns == 0)
+  firings.map(firing => (firing.alarm, firing.due, firing.used))
+}
+
+test "a thread can be woken once no limit holds it or its process" {
+  var kernel = Kernel.new(cores: 2)
+  (job, threads) = kernel.start_job(2)
+  (a, b) = (threads[0], threads[1])
+  own = kernel.set_limit(:thread(a), after: 30, tolerance: 500)
+  p = kernel.set_limit(:process(job), after: 100)
+  q = kernel.set_limit(:process(job), after: 100)
+  kernel.run(1000)
+  expect kernel.take_stops() == [(own, 30, 30), (p, 100, 100), (q, 100, 100)]
+
+  kernel.extend(p, 50)
+  expect kernel.wake(b, 1) fails :stopped
+  expect not kernel.cancel(q)
+  expect kernel.wake(b, 1) fails :stopped
+  kernel.extend(q, 20)
+  kernel.wake(b, 1)
+  expect kernel.wake(a, 0) fails :stopped
+
+  kernel.extend(own, 5)
+  kernel.wake(a, 0)
+  kernel.run(1000)
+  expect kernel.take_stops() == [(own, 35, 35), (q, 120, 120)]
+  expect kernel.used(:thread(b)) == 85 and kernel.time_left(p) == 30
+}
+
+test "an extended limit keeps its place among ties, and its tolerance" {
+  var kernel = Kernel.new(cores: 1, tolerance: 1000)
+  (job, threads) = kernel.start_job(1)
+  before = kernel.set_alarm(:process(job), after: 30)
+  limit = kernel.set_limit(:process(job), after: 10, tolerance: 0)
+  after = kernel.set_alarm(:process(job), after: 30)
+  kernel.run(each(5, 100))
+  _ = kernel.take_firings()
+  kernel.extend(limit, 20)
+  kernel.sleep(threads[0])
+  kernel.wake(threads[0], 0)
+  kernel.run(5000)
+  expect kernel.take_firings().map(firing => (firing.alarm, firing.used))
+    == [(before, 30), (limit, 30), (after, 30)]
+}
+
+test "only a limit that hasn't ended can be extended" {
+  var kernel = Kernel.new(cores: 1)
+  (job, threads) = kernel.start_job(1)
+  alarm = kernel.set_alarm(:process(job), after: 100)
+  canceled = kernel.set_limit(:process(job), after: 10)
+  exited = kernel.set_limit(:thread(threads[0]), after: 10)
+
+  // They end before they fire, or after they have fired and one has let go.
+  if each(false, true) {
+    kernel.run(10)
+    kernel.extend(canceled, 1)
+  }
+
+  expect kernel.cancel(canceled)
+  kernel.exit_thread(threads[0])
+  for id in [alarm, canceled, exited] { expect kernel.extend(id, 1) fails :no_such_limit }
+  expect kernel.time_left(canceled) is none and kernel.time_left(exited) is none
+}
+
+test "an extension can't leave more than the largest amount to go" {
+  var kernel = Kernel.new(cores: 1, tolerance: each(0, max_ticks))
+  (job, threads) = kernel.start_job(1)
+  limit = kernel.set_limit(each(Target.process(job), Target.thread(threads[0])), after: max_ticks)
+  expect kernel.extend(limit, 1) fails :too_much_time
+  kernel.run(5)
+  expect kernel.extend(limit, 6) fails :too_much_time
+  kernel.extend(limit, 5)
+  expect kernel.time_left(limit) == 1 << 61
+
+  kernel.run(max_ticks - 5)
+  kernel.extend(limit, max_ticks - 5)
+  expect kernel.time_left(limit) == max_ticks and kernel.take_firings().is_empty()
+}

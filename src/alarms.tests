@@ -93,6 +93,8 @@ test "a limit that has fired is kept until its target ends, and no longer" {
 
   expect alarms.fire_due(edit queue, :process(Id.from_number(0)), used: 2) and queue.is_held()
   expect limits.map(id => alarms.find(id) is :held(_)) == [true, true, false]
+  alarms.extend(edit queue, alarms.find(limits[0]) else panic("it's held"), amount: 5, used: 2)
+  expect limits.map(id => alarms.find(id) is :held(_)) == [false, true, false]
   alarms.remove_all(edit queue)
   expect limits.all(id => alarms.find(id) is none) and alarms.moved.is_empty()
   expect queue == Queue.new()

@@ -1,12 +1,52 @@
-// What becomes of a limit once it has fired: it holds its target.
+// What becomes of a limit once it has fired: it holds its target, until an extension lets it go.
 //
 // It gives up its slot in `armed` as any one-shot alarm does, so the ids of later alarms don't
-// depend on how long it's kept. From then on its id is looked up in `moved`. The limits that hold
-// one target are a list, which uses their links by deadline.
+// depend on how long it's kept. From then on its id is looked up in `moved`, even once it's armed
+// again in another slot. The limits that hold one target are a list, in their links by deadline.
 
 part of alarms
 
 pub fn Queue.is_held(self) -> Bool { @holder != no_slot }
+
+pub fn Alarms.is_limit(self, place: Place) -> Bool { @at(place).has(limit_flag) }
+
+// Moves a limit's deadline, and returns where it's now kept. This fires nothing.
+pub fn Alarms.extend(
+  edit self,
+  edit queue: Queue,
+  place: Place,
+  amount: Amount,
+  used: Ticks,
+) -> ignorable Place {
+  match place {
+    :armed(slot) => {
+      @dequeue(edit queue, slot)
+      @armed.at(slot).schedule.extend(amount)
+      @enqueue(edit queue, slot)
+      place
+    }
+    :held(slot) => {
+      @held.at(slot).schedule.extend(amount)
+      if @held.at(slot).schedule.is_due(used) { place } else { :armed(@rearm(edit queue, slot)) }
+    }
+  }
+}
+
+fn Alarms.fire_limit(edit self, edit queue: Queue, slot: Slot, target: Target, used: Ticks) {
+  limit = @armed.at(slot)
+  @fire(slot, target, used)
+  @remove(edit queue, slot)
+  @hold(edit queue, limit)
+}
+
+fn Alarms.rearm(edit self, edit queue: Queue, held: Slot) -> Slot {
+  limit = Alarm { ..@held.at(held), by_deadline: Links {}, by_cutoff: Links {} }
+  @let_go(edit queue, held)
+  slot = @armed.add(limit)
+  @enqueue(edit queue, slot)
+  @moved[limit.id] = :armed(slot)
+  slot
+}
 
 fn Alarms.hold(edit self, edit queue: Queue, limit: Alarm) {
   claim queue == Queue { ..old queue, holder: queue.holder } and queue.is_held()

@@ -51,6 +51,12 @@ pub inline fn Schedule.catch_up(edit self, used: Ticks) -> Int {
   expired
 }
 
+pub fn Schedule.extend(edit self, amount: Amount) {
+  claim self == Schedule { ..old self, deadline: @deadline } and @deadline == old @deadline + amount
+
+  @deadline += amount
+}
+
 // How many expiries there are to report, once this much time has been used.
 pub spec fn Schedule.expiries(self, used: Int) -> Int {
   if used < @deadline { return 0 }
