@@ -17,8 +17,10 @@ type PlainAlarm {
   period: Int?,
   tolerance: Int,
   serial: Int,
-  reported: Int = 0,
+  reported: Int = 0,  // A limit that lets go starts again from 0, with `first` as its new deadline.
 }
+
+fn PlainAlarm.is_holding(self) -> Bool { @action is :stop and @reported > 0 }
 
 fn PlainAlarm.time_left(self, used: Int) -> Int? {
   if @action is :notify and @period is none and @reported > 0 { return none }
@@ -36,11 +38,11 @@ type World {
   jobs: Int,
   tolerance: Int,
   own_in_four: Int,  // How many alarms in four are given a tolerance.
+  limit_one_in: Int,
   running: List<ThreadId?>,
   processes: List<ProcessId> = [],
   owners: Map<ThreadId, ProcessId> = Map(),
   used: Map<Target, Int> = Map(),
-  stopped: Set<Target> = Set(),
   alarms: Map<AlarmId, PlainAlarm> = Map(),
   alarms_set: Int = 0,
   waiting: List<Firing> = [],  // The firings that have been judged, but not taken.
@@ -74,7 +76,16 @@ test "it keeps them on many busy cores, with wide jobs or many narrow ones" (see
 fn World.new(take rng: Rng, cores: Int, jobs: Int, tolerance: Int) -> World {
   kernel = Kernel.new(cores, tolerance)
   own_in_four = [0, 1, 3][rng.below(3)]
-  World { kernel, rng, jobs, tolerance, own_in_four, running: List.filled(cores, none) }
+  limit_one_in = [2, 8][rng.below(2)]
+  World {
+    kernel,
+    rng,
+    jobs,
+    tolerance,
+    own_in_four,
+    limit_one_in,
+    running: List.filled(cores, none),
+  }
 }
 
 fn World.play(edit self, steps: Int) {
@@ -107,7 +118,7 @@ fn World.step(edit self) {
   thread = @owners.key_at(@rng.below(@owners.size))
   process = @owners[thread]
   target: Target = if @rng.below(4) == 0 { :thread(thread) } else { :process(process) }
-  match @rng.below(100) {
+  match @rng.below(108) {
     0..=34 => @wake(thread, @rng.below(@running.size))
     35..=74 => @run()
     75..=84 => @sleep(thread)
@@ -118,7 +129,8 @@ fn World.step(edit self) {
     92..=93 => @cancel()
     94..=95 => @check(target)
     96..=98 => @exit_thread(thread)
-    else => @exit_process(process)
+    99 => @exit_process(process)
+    else => @extend()
   }
 }
 
@@ -138,7 +150,7 @@ fn World.spawn_thread(edit self) -> ignorable ThreadId {
 }
 
 fn World.wake(edit self, thread: ThreadId, core: Int) {
-  if @charged_for(thread).any(target => @stopped.has(target)) {
+  if @charged_for(thread).any(target => @is_held(target)) {
     expect @kernel.wake(thread, core) fails :stopped
   } else if @running.has(thread) {
     expect @kernel.wake(thread, core) fails :already_running
@@ -208,7 +220,7 @@ fn time_of(firing: Firing) -> (Target, Int) { (firing.target, firing.used) }
 fn World.set_alarm(edit self, target: Target) {
   width = if target is :thread(_) { 1 } else { @running.size.ceil_div(@jobs) }
   after = 1 + @rng.below([20, 1000, 100 * width][@rng.below(3)])
-  action: Action = if @rng.below(8) == 0 { :stop } else { :notify }
+  action: Action = if @rng.below(@limit_one_in) == 0 { :stop } else { :notify }
   period: Int? = if action is :notify and @rng.below(2) == 0 { 1 + @rng.below(after) } else { none }
   given: Ticks? = if @rng.below(4) < @own_in_four {
     @rng.below([1, 10, 200 * width][@rng.below(3)])
@@ -231,9 +243,26 @@ fn World.cancel(edit self) {
   if @alarms.is_empty() { return }
   id = @alarms.key_at(@rng.below(@alarms.size))
   expect @kernel.cancel(id) == (@alarms[id].period is not none or @alarms[id].reported == 0)
-  if @alarms[id].action is :stop and @alarms[id].reported > 0 { return }
+  if @alarms[id].is_holding() { return }
   @alarms.swap_remove(id)
   expect @kernel.time_left(id) is none
+}
+
+fn World.extend(edit self) {
+  holders = @alarms.filter_map((id, alarm) => if alarm.is_holding() { id } else { none })
+  id = @rng.choice(if holders.is_empty() or @rng.below(3) == 0 { @alarms.keys() } else { holders })
+    else return
+  amount = 1 + @rng.below([3, 30, 1000][@rng.below(3)])
+  edit alarm = @alarms[id]
+  if alarm.action is :notify {
+    expect @kernel.extend(id, amount) fails :no_such_limit
+    return
+  }
+
+  @kernel.extend(id, amount)
+  alarm.first += amount
+  if alarm.first > @used[alarm.target] { alarm.reported = 0 }
+  @expect_checked(alarm.target)
 }
 
 fn World.check(edit self, target: Target) {
@@ -259,6 +288,10 @@ fn World.exit_process(edit self, process: ProcessId) {
 
 fn World.charged_for(self, thread: ThreadId) -> [Target; 2] {
   [:thread(thread), :process(@owners[thread])]
+}
+
+fn World.is_held(self, target: Target) -> Bool {
+  @alarms.any((_, alarm) => alarm.target == target and alarm.is_holding())
 }
 
 fn World.has_exited(self, target: Target) -> Bool {
@@ -293,8 +326,11 @@ fn World.take_firings(edit self) {
 }
 
 fn World.judge(edit self, firings: [Firing]) {
-  // A firing that waits keeps its place, and only gains overruns. Its alarm makes no other.
-  expect Set.of(firings.map(firing => firing.alarm)).size == firings.size
+  // A firing that waits keeps its place, and only gains overruns. Its alarm makes no other,
+  // unless it's a limit, which has one for each stop.
+  warnings = firings.filter(firing => firing.action is :notify)
+  expect Set.of(warnings.map(firing => firing.alarm)).size == warnings.size
+  expect firings.all(firing => firing.action is :notify or firing.overruns == 0)
   for place, before in @waiting {
     gained = firings[place].overruns - before.overruns
     expect gained >= 0 and before == Firing { ..firings[place], overruns: before.overruns }
@@ -317,7 +353,6 @@ fn World.judge(edit self, firings: [Firing]) {
     alarm.reported += 1 + firing.overruns
     if firing.action is :stop {
       expect @used[firing.target] == firing.used
-      @stopped.add(firing.target)
       @take_off_cores(firing.target)
     }
   }

@@ -1,6 +1,6 @@
 // Checks that sums stay rare on schedules that are far too long to count a tick at a time.
 
-import cpualarm { Kernel, ProcessId, ThreadId }
+import cpualarm { Kernel, ProcessId, ThreadId, max_ticks }
 import random { Rng }
 
 type Cores = Int where 1 <= it <= 128
@@ -108,6 +108,40 @@ test "a loose alarm goes by its own tolerance, while a tight one is far off" (
     periods += job.kernel.take_firings().sum(firing => 1 + firing.overruns)
     expect (job.used - own) / period <= periods <= job.used / period
     expect job.kernel.sums <= 1 + (periods + 1) * (1 + halvings(period, own))
+  }
+}
+
+test "each extension takes no more sums than a new limit would" (
+  seed: u32,
+  cores: Cores,
+  amount_bits: Bits,
+  own: u16,
+) {
+  var job = Job.new(seed, cores, tolerance: 0, driver: :alone)
+  job.spread_to(cores)
+  var granted = 1 + job.rng.below(1 << amount_bits)
+  limit = job.kernel.set_limit(:process(job.process), granted, tolerance: own)
+  var allowed = 2 + halvings(granted, own)
+
+  for _ in 0..6 {
+    // It runs until it's stopped, or for about half of the time that's left.
+    left = granted - job.used
+    end = if job.rng.below(2) == 0 { job.used + left / 2 } else { max_ticks }
+    while job.used < end and job.kernel.take_firings().is_empty() {
+      job.kernel.run_core(job.rng.below(cores), 1 + job.rng.below(1 + (left + own) / 20))
+      job.used = job.kernel.used(:process(job.process))
+    }
+
+    expect job.used <= granted + own and job.kernel.sums <= allowed
+
+    amount = max(0, job.used - granted) + 1 + job.rng.below(1 << amount_bits)
+    job.kernel.extend(limit, amount)
+    _ = job.kernel.take_firings()
+    granted += amount
+    allowed += 2 + halvings(granted - job.used, own)
+    for core, thread in job.threads {
+      if job.kernel.thread_on(core) is none { job.kernel.wake(thread, core) }
+    }
   }
 }
 
