@@ -1,5 +1,7 @@
 // Makes the same random calls on the package's kernel and on the plain one, and compares every
 // answer, including the ids, the order of the firings, and the counts of sums and refills.
+//
+// Alarms' ids are only the same until a limit lets go, which uses up one of the package's.
 
 import cpualarm { AlarmId, Kernel, ProcessId, Target, ThreadId, Ticks, max_ticks }
 import idmap { Id }
@@ -15,9 +17,13 @@ type Pair {
   shape: Shape,
   rng: Rng,
   own_in_four: Int,  // How many alarms in four are given a tolerance.
+  extends: Bool,
   processes: List<ProcessId> = [],
   threads: List<ThreadId> = [],  // Some of these threads have exited, and some alarms have ended.
   alarms: List<AlarmId> = [],
+  limits: List<AlarmId> = [],
+  twins: Map<AlarmId, plain.AlarmId> = Map(),
+  has_let_go: Bool = false,
 }
 
 test "on a few cores, where many things happen on one tick" (seed: u32) {
@@ -45,6 +51,7 @@ fn compare(shape: Shape, take rng: Rng, steps: Int) {
     plain: plain.Kernel.new(shape.cores, tolerance),
     shape,
     own_in_four: [0, 1, 3][rng.below(3)],
+    extends: rng.below(2) == 0,
     rng,
   }
 
@@ -70,7 +77,7 @@ fn Pair.step(edit self) {
   thread = @any_thread()
   target: Target = if @rng.below(2) == 0 { :thread(thread) } else { :process(@processes[job]) }
   ticks = if @rng.below(4) == 0 { @rng.below(4) } else { @rng.below(@shape.scale) }
-  match @rng.below(100) {
+  match @rng.below(if @extends { 115 } else { 100 }) {
     0..=14 => expect refusal(() => @fast.run(ticks)) == refusal(() => @plain.run(ticks))
     15..=29 => expect answer(() => @fast.run_until_firing(ticks))
       == answer(() => @plain.run_until_firing(ticks))
@@ -86,10 +93,15 @@ fn Pair.step(edit self) {
     86..=89 => expect answer(() => @fast.exit_thread(thread))
       == answer(() => @plain.exit_thread(twin(thread)))
     90..=95 => @fill_idle_cores()
-    else => {
+    96..=99 => {
       @exit_process(@processes[job])
       @processes[job] = @spawn_process()
     }
+    else => @extend()
+  }
+
+  if @rng.choice(@alarms) is some(alarm) {
+    expect @fast.time_left(alarm) == @plain.time_left(@twins[alarm])
   }
 
   expect answer(() => @fast.used(target)) == answer(() => @plain.used(twin_target(target)))
@@ -136,12 +148,12 @@ fn Pair.set_alarm(edit self, target: Target) {
     none
   }
 
-  var alarm: AlarmId? = none
+  var alarm: AlarmId? = none, other: plain.AlarmId? = none
   if @rng.below(5) == 0 {
     after = @rng.between(1, 8 * longest)
     alarm = @fast.set_limit(target, after, tolerance) catch _ { none }
-    expect alarm?.number()
-      == (@plain.set_limit(twin_target(target), after, tolerance).number() catch _ { none })
+    other = @plain.set_limit(twin_target(target), after, tolerance) catch _ { none }
+    if alarm is some(id) { @limits.push(id) }
   } else {
     // The plain kernel's time follows the number of periods, so a run only has a few dozen.
     after = @rng.between(1, longest)
@@ -152,21 +164,34 @@ fn Pair.set_alarm(edit self, target: Target) {
     }
 
     alarm = @fast.set_alarm(target, after, period, tolerance) catch _ { none }
-    expect alarm?.number()
-      == (@plain.set_alarm(twin_target(target), after, period, tolerance).number() catch _ { none })
+    other = @plain.set_alarm(twin_target(target), after, period, tolerance) catch _ { none }
   }
 
-  if alarm is some(id) { @alarms.push(id) }
+  expect (alarm is none) == (other is none) and (@has_let_go or alarm?.number() == other?.number())
+  if alarm is some(id) and other is some(same) {
+    @alarms.push(id)
+    @twins[id] = same
+  }
+}
+
+fn Pair.extend(edit self) {
+  due = @limits.filter(limit => @fast.time_left(limit) is some(left) and left <= 0)
+  choices = [due, due, copy @limits.last_items(8), copy @alarms][@rng.below(4)]
+  limit = @rng.choice(choices) else return
+  amount = @rng.between(1, [3, @shape.scale, @shape.scale, max_ticks][@rng.below(4)])
+  expect extension(() => @fast.extend(limit, amount))
+    == extension(() => @plain.extend(@twins[limit], amount))
+  if due.has(limit) and @fast.time_left(limit) is some(left) and left > 0 { @has_let_go = true }
 }
 
 fn Pair.cancel(edit self) {
   alarm = @rng.choice(@alarms.last_items(4 * @shape.jobs)) else return
-  expect @fast.cancel(alarm) == @plain.cancel(twin(alarm))
+  expect @fast.cancel(alarm) == @plain.cancel(@twins[alarm])
 }
 
 fn Pair.take_firings(edit self) {
   expect @plain.take_firings() == @fast.take_firings().map(firing => plain.Firing {
-    alarm: twin(firing.alarm),
+    alarm: @twins[firing.alarm],
     target: twin_target(firing.target),
     action: if firing.action is :stop { :stop } else { :notify },
     due: firing.due,
@@ -193,5 +218,16 @@ fn answer(call: fn() -> Int fails cpualarm.Refusal | plain.Refusal) -> Text {
 
 fn refusal(call: fn() fails cpualarm.Refusal | plain.Refusal) -> Text? {
   call() catch reason { return "{reason}" }
+  none
+}
+
+fn extension(call: fn() fails cpualarm.ExtensionRefusal | plain.ExtensionRefusal) -> Text? {
+  call() catch reason {
+    return match reason {
+      cpualarm.ExtensionRefusal(fast) => fast.name
+      plain.ExtensionRefusal(slow) => slow.name
+    }
+  }
+
   none
 }

@@ -10,12 +10,14 @@ pub type AlarmId = Id<Alarm>
 // `serial` keeps alarms with the same deadline in the order they were set.
 pub type Alarm { target: Target, action: Action, schedule: Schedule, tolerance: Int, serial: Int }
 
-// The alarms on one thread or process, by deadline and serial.
-pub type Queue { entries: SortedMap<(Int, Int), AlarmId> }
+// The alarms on one thread or process, by deadline and serial, and the limits that hold it.
+pub type Queue { entries: SortedMap<(Int, Int), AlarmId>, holders: Set<AlarmId> = Set() }
 
 pub type Alarms {
-  armed: IdMap<Alarm> = IdMap.new(),
-  pending: Map<AlarmId, Firing> = Map(),
+  // This only makes ids. An alarm leaves it as it leaves its queue.
+  ids: IdMap<Alarm> = IdMap.new(),
+  all: Map<AlarmId, Alarm> = Map(),
+  pending: List<Firing> = [],
   next_serial: Int = 0,
 }
 
@@ -25,17 +27,28 @@ pub fn Queue.next_deadline(self) -> Int? { @entries.first()?.key.0 }
 
 pub fn Queue.has_due(self, used: Int) -> Bool { @next_deadline() is some(due) and due <= used }
 
+pub fn Queue.is_held(self) -> Bool { not @holders.is_empty() }
+
 pub fn Alarms.new() -> Alarms { Alarms {} }
 
 // Returns the deadline and the tolerance of the alarm that has to fire soonest.
 pub fn Alarms.tightest(self, queue: Queue) -> (Int, Int)? {
   var all = List<(Int, Int)>()
-  for entry in queue.entries.iter() { all.push((entry.key.0, @armed.at(entry.value).tolerance)) }
+  for entry in queue.entries.iter() { all.push((entry.key.0, @all[entry.value].tolerance)) }
   all.min_by(((deadline, tolerance)) => deadline + tolerance)
 }
 
-// Returns none if the alarm is no longer set.
-pub fn Alarms.target_of(self, id: AlarmId) -> Target? { @armed.get(id)?.target }
+// Returns none if the alarm has ended.
+pub fn Alarms.target_of(self, id: AlarmId) -> Target? { @all.get(id)?.target }
+
+pub fn Alarms.is_limit(self, id: AlarmId) -> Bool { @all[id].action is :stop }
+
+pub fn Alarms.is_holding(self, id: AlarmId) -> Bool { @all[id].schedule.deadline() is none }
+
+// A limit that has fired keeps its deadline.
+pub fn Alarms.deadline_of(self, id: AlarmId) -> Int {
+  @all[id].schedule.deadline() else @all[id].schedule.first
+}
 
 pub fn Alarms.add(
   edit self,
@@ -47,62 +60,74 @@ pub fn Alarms.add(
 ) -> AlarmId {
   alarm = Alarm { target, action, schedule, tolerance, serial: @next_serial }
   @next_serial += 1
-  id = @armed.add(alarm)
+  id = @ids.add(alarm)
+  @all[id] = alarm
   _ = queue.entries.put(alarm.key(), id)
   id
 }
 
+pub fn Alarms.extend(edit self, edit queue: Queue, id: AlarmId, amount: Int, used: Int) {
+  was_holding = @is_holding(id)
+  edit limit = @all[id]
+  if not was_holding { _ = queue.entries.remove(limit.key()) }
+  limit.schedule.extend(amount, used)
+  if limit.schedule.deadline() is none { return }
+  queue.holders.swap_remove(id)
+  _ = queue.entries.put(limit.key(), id)
+}
+
 pub fn Alarms.remove(edit self, edit queue: Queue, id: AlarmId) {
-  _ = queue.entries.remove(@armed.at(id).key())
-  _ = @armed.remove(id)
+  _ = queue.entries.remove(@all[id].key())
+  @forget(id)
 }
 
 pub fn Alarms.remove_all(edit self, edit queue: Queue) {
-  while queue.entries.pop_first() is some(entry) { _ = @armed.remove(entry.value) }
+  while queue.entries.pop_first() is some(entry) { @forget(entry.value) }
+  for id in queue.holders { @forget(id) }
 }
 
-// Fires every alarm in the queue whose deadline `used` has reached. Returns true if one was a
-// limit.
-pub fn Alarms.fire_due(edit self, edit queue: Queue, used: Int) -> Bool {
-  var has_hit_limit = false
+fn Alarms.forget(edit self, id: AlarmId) {
+  _ = @ids.remove(id)
+  @all.swap_remove(id)
+}
+
+// Fires every alarm in the queue whose deadline `used` has reached.
+pub fn Alarms.fire_due(edit self, edit queue: Queue, used: Int) {
   while queue.has_due(used) {
     entry = queue.entries.pop_first() else panic("the queue has a deadline")
     (due, id) = (entry.key.0, entry.value)
-    edit alarm = @armed.at(id)
+    edit alarm = @all[id]
     expiries = alarm.schedule.catch_up(used)
-    if alarm.action is :stop { has_hit_limit = true }
 
-    // An alarm has one pending firing at most, so a caller who's slow to take them costs no memory.
-    if edit @pending.get(id) is some(firing) {
-      firing.overruns += expiries
+    // An alarm has one pending firing at most, but a limit has one for each stop.
+    if alarm.action is :notify and @pending.find_where(firing => firing.alarm == id) is some(at) {
+      @pending[at].overruns += expiries
     } else {
-      @pending[id] = Firing {
+      @pending.push(Firing {
         alarm: id,
         target: alarm.target,
         action: alarm.action,
         due,
         used,
         overruns: expiries - 1,
-      }
+      })
     }
 
-    if alarm.schedule.deadline() is none {
-      _ = @armed.remove(id)
+    if alarm.action is :stop {
+      _ = @ids.remove(id)
+      queue.holders.add(id)
+    } else if alarm.schedule.deadline() is none {
+      @forget(id)
     } else {
       _ = queue.entries.put(alarm.key(), id)
     }
   }
-
-  has_hit_limit
 }
 
 pub fn Alarms.has_firings(self) -> Bool { not @pending.is_empty() }
 
-pub fn Alarms.take_firings(edit self) -> List<Firing> {
-  if @pending.is_empty() { return [] }
-  replace(edit @pending, Map()).values()
-}
+pub fn Alarms.take_firings(edit self) -> List<Firing> { @pending.take() }
 
 fn Alarm.key(self) -> (Int, Int) {
-  (@schedule.deadline() else panic("an alarm is removed after its last expiry"), @serial)
+  (@schedule.deadline() else panic("an alarm leaves its queue after its last expiry"), @serial)
 }

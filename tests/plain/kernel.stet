@@ -58,21 +58,18 @@ Refusal is Shown {
   }
 }
 
+pub type ExtensionRefusal = no_such_limit | too_much_time
+
 // Process, Thread and Alarm are only public because their ids' types name them.
 pub type Alarm = alarms.Alarm
 
-pub type Process {
-  account: Account = Account.new(),
-  queue: Queue = Queue.new(),
-  is_stopped: Bool = false,
-}
+pub type Process { account: Account = Account.new(), queue: Queue = Queue.new() }
 
 pub type Thread {
   process: ProcessId,
   core: Int? = none,
   banked: Int = 0,  // The ticks that it used before it came onto its core.
   queue: Queue = Queue.new(),
-  is_stopped: Bool = false,
 }
 
 // The thread that's on a core.
@@ -121,7 +118,7 @@ pub fn Kernel.spawn_thread(edit self, process: ProcessId) -> ThreadId fails Refu
 // Puts a sleeping thread on an idle core.
 pub fn Kernel.wake(edit self, thread: ThreadId, core: Int) fails Refusal {
   sleeper = @threads.get(thread) else fail :no_such_thread
-  if sleeper.is_stopped or @processes.at(sleeper.process).is_stopped { fail :stopped }
+  if sleeper.queue.is_held() or @processes.at(sleeper.process).queue.is_held() { fail :stopped }
   if sleeper.core is not none { fail :already_running }
   if @thread_on(core) is not none { fail :core_busy }
   @occupy(core, thread)
@@ -193,7 +190,7 @@ pub fn Kernel.set_alarm(
 }
 
 // Sets a one-shot alarm that also stops its target as it fires. The target's threads leave their
-// cores and can't be woken, but its time can be read until the caller exits it.
+// cores, and can't be woken while the limit holds it.
 pub fn Kernel.set_limit(
   edit self,
   target: Target,
@@ -203,10 +200,31 @@ pub fn Kernel.set_limit(
   @arm(target, :stop, after, none, tolerance else @tolerance)
 }
 
-// Cancels an alarm, or returns false if it's no longer set. A firing that it has made is kept.
+// Adds to a limit's deadline, and then checks its target.
+pub fn Kernel.extend(edit self, limit: AlarmId, amount: Amount) fails ExtensionRefusal {
+  target = @alarms.target_of(limit) else fail :no_such_limit
+  if not @alarms.is_limit(limit) { fail :no_such_limit }
+  used = @time_of(target)
+  if @alarms.deadline_of(limit) + amount - used > max_ticks { fail :too_much_time }
+  match target {
+    :thread(id) => @alarms.extend(edit @threads.at(id).queue, limit, amount, used)
+    :process(id) => @alarms.extend(edit @processes.at(id).queue, limit, amount, used)
+  }
+
+  @plan(target, @fire_due(target))
+}
+
+pub fn Kernel.time_left(self, alarm: AlarmId) -> Int? {
+  target = try @alarms.target_of(alarm)
+  @alarms.deadline_of(alarm) - @time_of(target)
+}
+
+// Cancels an alarm, or returns false if it has ended or is a limit that holds its target. A firing
+// that it has made is kept.
 pub fn Kernel.cancel(edit self, alarm: AlarmId) -> ignorable Bool {
   // The interrupts are left as they are. One may now come too soon, and will find nothing due.
   target = @alarms.target_of(alarm) else return false
+  if @alarms.is_holding(alarm) { return false }
   match target {
     :thread(thread) => @alarms.remove(edit @threads.at(thread).queue, alarm)
     :process(process) => @alarms.remove(edit @processes.at(process).queue, alarm)
@@ -231,6 +249,10 @@ pub fn Kernel.take_firings(edit self) -> List<Firing> { @alarms.take_firings() }
 // and isn't counted in `sums`.
 pub fn Kernel.used(self, target: Target) -> Int fails Refusal {
   @refuse_if_missing(target)
+  @time_of(target)
+}
+
+fn Kernel.time_of(self, target: Target) -> Int {
   match target {
     :thread(thread) => @thread_time(thread)
     :process(process) => @processes.at(process).account.sum(@counters)
@@ -342,15 +364,14 @@ fn Kernel.fire_due(edit self, target: Target) -> Int {
   match target {
     :thread(id) => {
       used = @thread_time(id)
-      edit thread = @threads.at(id)
-      if @alarms.fire_due(edit thread.queue, used) { thread.is_stopped = true }
+      @alarms.fire_due(edit @threads.at(id).queue, used)
       used
     }
     :process(id) => {
       edit process = @processes.at(id)
       if not process.account.stays.is_empty() { @sums += 1 }
       used = process.account.sum(@counters)
-      if @alarms.fire_due(edit process.queue, used) { process.is_stopped = true }
+      @alarms.fire_due(edit process.queue, used)
       used
     }
   }
@@ -367,14 +388,14 @@ fn Kernel.plan(edit self, target: Target, used: Int) {
 
 fn Kernel.plan_thread(edit self, id: ThreadId) {
   core = @threads.at(id).core else return
-  if @threads.at(id).is_stopped { @put_to_sleep(core) } else { @set_interrupt(core) }
+  if @threads.at(id).queue.is_held() { @put_to_sleep(core) } else { @set_interrupt(core) }
 }
 
 fn Kernel.plan_process(edit self, id: ProcessId, used: Int) {
   edit process = @processes.at(id)
   tightest = @alarms.tightest(process.queue)
   process.account.split(@counters, used, tightest?.0, tightest?.1 else 0)
-  (running, is_stopped) = (process.account.stays.size, process.is_stopped)
+  (running, is_stopped) = (process.account.stays.size, process.queue.is_held())
   for slot in reverse 0..running {
     core = @processes.at(id).account.stays[slot].core
     if is_stopped { @vacate(core) } else { @set_interrupt(core) }

@@ -39,6 +39,12 @@ pub fn Schedule.catch_up(edit self, used: Int) -> Int {
   expired - replace(edit @reported, expired)
 }
 
+// Moves a limit's deadline. One that has fired can fire again if that's beyond the time used.
+pub fn Schedule.extend(edit self, amount: Int, used: Int) {
+  @first += amount
+  if @first > used { @reported = 0 }
+}
+
 // How many times the alarm should have expired, once this much time has been used.
 pub spec fn Schedule.expiries(self, used: Int) -> Int {
   if used < @first { return 0 }
