@@ -229,6 +229,8 @@ pub fn Kernel.spawn_thread(edit self, process: ProcessId) -> ThreadId fails Refu
 
 // Puts a sleeping thread on an idle core.
 pub fn Kernel.wake(edit self, thread: ThreadId, core: Int) fails Refusal {
+  claim (fails :stopped) == (old self).is_stopped(thread)
+
   slot = @find_thread(thread)
   sleeper = @threads.at(slot)
   if sleeper.queue.is_held() or @processes.at(sleeper.process).queue.is_held() { fail :stopped }
@@ -363,6 +365,32 @@ pub fn Kernel.set_limit(
 // that holds its target lets go once its deadline is beyond the time used, and will then fire
 // again.
 pub fn Kernel.extend(edit self, limit: AlarmId, amount: Amount) fails ExtensionRefusal {
+  claim if (old self).is_at_rest() {
+    succeeds
+      == ((old @alarms).find(limit) is some(place)
+        and (old @alarms).is_limit(place)
+        and (old self).time_left(limit) is some(left)
+        and left + amount <= max_ticks)
+  }
+
+  // That limit gets the whole amount, once, and is judged by its target's exact time.
+  claim if succeeds { Alarms.extend.calls.size == 1 }
+  claim before Alarms.extend(_, _, place, granted, time) {
+    if (old self).is_at_rest() {
+      (old @alarms).find(limit) == place
+        and granted == amount
+        and (old self).has_owner_used((old @alarms).owner_of(place), time)
+    }
+  }
+
+  // A process is then planned for afresh, from its exact total.
+  claim if succeeds
+      and (old self).is_at_rest()
+      and (old @alarms).find(limit) is some(place)
+      and (old @alarms).owner_of(place) is :process(slot) {
+    @is_split_for(slot, (old self).books().total(slot))
+  }
+
   place = @alarms.find(limit) else fail :no_such_limit
   if not @alarms.is_limit(place) { fail :no_such_limit }
   owner = @alarms.owner_of(place)
@@ -385,6 +413,8 @@ pub fn Kernel.extend(edit self, limit: AlarmId, amount: Amount) fails ExtensionR
 // Cancels an alarm, or returns false if it has ended or is a limit that holds its target. A firing
 // that it has made is kept.
 pub fn Kernel.cancel(edit self, alarm: AlarmId) -> ignorable Bool {
+  claim if (old @alarms).find(alarm) is some(:held(_)) { not result and identical(self, old self) }
+
   // The interrupts are left as they are. One may now come too soon, and will find nothing due.
   :armed(slot) = @alarms.find(alarm) else return false
   match @alarms.owner_of(:armed(slot)) {

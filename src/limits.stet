@@ -18,6 +18,13 @@ pub fn Alarms.extend(
   amount: Amount,
   used: Ticks,
 ) -> ignorable Place {
+  spec before = (old self).at(place)
+  spec deadline = before.schedule.deadline + amount
+  claim @at(result).is_moved_from(before, amount) and @pending == old @pending
+
+  // It lets go exactly when its deadline is beyond the time used.
+  claim (result is :held(_)) == (place is :held(_) and deadline <= used)
+
   match place {
     :armed(slot) => {
       @dequeue(edit queue, slot)
@@ -33,6 +40,15 @@ pub fn Alarms.extend(
 }
 
 fn Alarms.fire_limit(edit self, edit queue: Queue, slot: Slot, target: Target, used: Ticks) {
+  require @armed.at(slot).has(limit_flag)
+
+  spec before = (old @armed).slots()[slot]
+
+  // Each stop has its own firing, and the limit is kept with the deadline that it fired for.
+  claim @pending.size == old @pending.size + 1 and @pending.last()?.alarm == before.id
+  claim queue.is_held() and @at(:held(queue.holder)).is_moved_from(before, 0)
+  claim @has_only_reported(old self, target, used)
+
   limit = @armed.at(slot)
   @fire(slot, target, used)
   @remove(edit queue, slot)
@@ -68,4 +84,12 @@ fn Alarms.let_go(edit self, edit queue: Queue, slot: Slot) {
   @held.at(links.next).by_deadline.previous = links.previous
   @moved.swap_remove(@held.at(slot).id)
   @held.remove(slot)
+}
+
+// It's the same limit, with the same tolerance and place among ties, and is due this much later.
+spec fn Alarm.is_moved_from(self, before: Alarm, amount: Int) -> Bool {
+  (@id, @serial, @owner) == (before.id, before.serial, before.owner)
+    and @schedule.deadline == before.schedule.deadline + amount
+    and (@schedule.period, @schedule.tolerance)
+      == (before.schedule.period, before.schedule.tolerance)
 }

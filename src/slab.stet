@@ -23,7 +23,8 @@ pub trait Tagged {
   set_vacancy(edit self, vacancy: Vacancy)
 }
 
-pub type Slab<T: Tagged + Plain> { values: List<T>, vacancy: Vacancy } where values.size <= 1 << 32
+pub type Slab<T: Tagged + Plain> { values: List<T>, vacancy: Vacancy }
+  where 1 <= values.size <= 1 << 32
 
 // An id's number is the slot less one, plus this for each value that the slot held before.
 const reuse = 1 << 32
