@@ -39,3 +39,9 @@ the process used 100
 the first thread used 70
 waking it is refused as stopped
 END
+
+try_program tests/user/extensions.stet <<'END'
+1000000 stops at 101
+the last one still holds it
+1000000 more stops, and 10000101 ticks
+END

@@ -1,5 +1,5 @@
 // A program that makes every call, and has a claim of its own that rests on the package's.
-import cpualarm { Kernel, ProcessId }
+import cpualarm { AlarmId, Kernel, ProcessId }
 
 // Lets a job run until its limit stops it, or for a million rounds.
 fn supervise(edit kernel: Kernel, job: ProcessId) -> Int {
@@ -16,16 +16,25 @@ fn supervise(edit kernel: Kernel, job: ProcessId) -> Int {
   kernel.check(:process(job))
 }
 
-fn set_budget(edit kernel: Kernel, job: ProcessId) {
+fn set_budget(edit kernel: Kernel, job: ProcessId) -> AlarmId {
   claim if fails { identical(kernel, old kernel) }
 
-  kernel.set_limit(:process(job), after: 1000)
+  kernel.set_limit(:process(job), after: 600, tolerance: 0)
+}
+
+fn top_up(edit kernel: Kernel, limit: AlarmId) {
+  claim if fails { identical(kernel, old kernel) }
+
+  if kernel.time_left(limit) is some(left) and 0 <= left < 1000 {
+    kernel.extend(limit, 1000 - left)
+  }
 }
 
 fn main() {
-  var kernel = Kernel.new(cores: 4)
+  var kernel = Kernel.new(cores: 4, tolerance: 500)
   job = kernel.spawn_process()
-  set_budget(edit kernel, job)
+  limit = set_budget(edit kernel, job)
+  top_up(edit kernel, limit)
   checked = supervise(edit kernel, job)
 
   Console.print("{kernel.take_firings().size} firing, and idle: {kernel.thread_on(0) is none}")
