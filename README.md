@@ -1,5 +1,5 @@
 # cpualarm
-Alarms and limits on the processor time that a thread or a whole process uses, in a simulated kernel with any number of cores. Use it to warn or stop a job after some amount of computing, however long it spent waiting.
+Alarms and limits on the processor time that a thread or a whole process uses, in a simulated kernel with any number of cores. Use it to warn or stop a job after some amount of computing, however long it spent waiting, and to give it more.
 
 You are the scheduler: you put threads on cores and let the cores run. Time is in ticks, of whatever length you like.
 
@@ -35,7 +35,7 @@ stop at 1000100, with 0 overruns
 demo/main.stet is a small reporting server. Run it with `stet build demo/main.stet -o tmp/demo && tmp/demo`.
 
 ## Calls
-A target is `:thread(id)` or `:process(id)`. A call that can't be done fails with a `Refusal`, and changes nothing.
+A target is `:thread(id)` or `:process(id)`. A call that can't be done fails with a `Refusal` (for `extend`, an `ExtensionRefusal`), and changes nothing.
 
 | Call | What it does |
 |-|-|
@@ -44,25 +44,29 @@ A target is `:thread(id)` or `:process(id)`. A call that can't be done fails wit
 | `exit_thread(thread)`, `exit_process(process)` | Ends it and its alarms, and returns its final time. |
 | `run(ticks)`, `run_core(core, ticks)` | Lets all the cores run, or just one. |
 | `run_until_firing(ticks)` | Like `run`, but ends at the first firing, and returns how long it ran. That's 0 if a firing is already waiting. |
-| `set_alarm(target, after, period)` | Fires after that many more ticks, and repeats if there's a period. |
-| `set_limit(target, after)` | Fires once, and takes the target off its cores for good. |
-| `cancel(alarm)` | Cancels an alarm or a limit. |
+| `set_alarm(target, after, period, tolerance)` | Fires after that many more ticks, and repeats if there's a period. |
+| `set_limit(target, after, tolerance)` | Fires after that many more ticks, takes the target off its cores, and holds it. |
+| `extend(limit, amount)` | Adds to a limit's deadline, before or after it fires, and then checks the target. |
+| `time_left(alarm)` | Returns the next deadline minus the exact time used, or none if the alarm has ended. It changes nothing. |
+| `cancel(alarm)` | Cancels an alarm or a limit, unless that limit holds its target. |
 | `take_firings()` | Returns the firings since the last call, oldest first. |
 | `check(target)` | Fires whatever is due now, and returns the exact time used. |
 | `used(target)` | Returns the exact time used, and changes nothing. |
 | `sums`, `refills` | How many sums the kernel has needed, and how many allowances it renewed without one. |
 
-A thread's alarm fires on its exact tick. A process's alarm may fire up to `tolerance` ticks late, and while the process keeps running it usually takes nearly all of that. The default is 0, which is exact and costs more sums.
+A thread's alarm fires on its exact tick. A process's alarm may fire up to its `tolerance` late, and while the process keeps running it usually takes nearly all of that. An alarm or a limit that's given no tolerance has the kernel's. That's 0 by default, which is exact and costs more sums.
 
-An *overrun* is a period that got no firing of its own, because it ended within the tolerance, or while the alarm's last firing was still waiting to be taken.
+A limit that has fired *holds* its target until extensions put its deadline beyond the time used. Then it lets go, and will fire again under the same id. Ticks that were used past the old deadline are paid from the extension, so `extend(limit, more - left)` leaves `more` to go, where `left` is its time left. Once no limit holds a thread or its process, you can `wake` it. Nothing goes back on a core by itself.
+
+An *overrun* is a period that got no firing of its own, because it ended within the tolerance, or while the alarm's last firing was still waiting to be taken. A limit has none, since each stop has its own firing.
 
 ## How sums stay rare
-A tick only moves its own core's counter. At each sum, half the time that's left until a process's next deadline (plus the tolerance) is split into allowances for its running cores, and half is kept in reserve. A core that runs out, or a thread that wakes, draws on the reserve. A thread that sleeps or exits gives back what it didn't use. The next sum comes when a core runs out and the reserve is empty.
+A tick only moves its own core's counter. An alarm's *cutoff* is its deadline plus its own tolerance. At each sum, half the time that's left until a process's earliest cutoff is split into allowances for its running cores, and half is kept in reserve. A core that runs out, or a thread that wakes, draws on the reserve. A thread that sleeps or exits gives back what it didn't use. The next sum comes when a core runs out and the reserve is empty.
 
-So an alarm takes at worst about 2 + log2(amount / (tolerance + 1)) sums, including the one that sets it, and usually two or three if its cores run evenly. A process that spreads onto more cores than before can take one more for each doubling of its cores.
+So an alarm takes at worst about 2 + log2(amount / (tolerance + 1)) sums, including the one that sets it, and usually two or three if its cores run evenly. Each alarm goes by its own tolerance, and an extension counts as a new setting. A process that spreads onto more cores than before can take one more for each doubling of its cores.
 
 ## Speed
-bench/server.stet is a busy reporting server, with 2,000 jobs on 256 cores. Its 50 million sleeps and wakes, with 16 million firings, take 6 to 7 seconds and 1.6 MB, including its own scheduler.
+bench/server.stet is a busy reporting server, with 2,000 jobs on 256 cores. Its 50 million sleeps and wakes, with 16 million firings, take 4 to 7 seconds and 2.2 MB, including its own scheduler.
 
 bench/main.stet times simpler and more unusual loads. These have an alarm every million ticks and a tolerance of 10,000:
 
@@ -73,7 +77,7 @@ bench/main.stet times simpler and more unusual loads. These have an alarm every 
 | A tick, if each one took a sum | 9 ns | 39 ns |
 | A short run, a sleep and a wake | 28 ns | 30 ns |
 
-A run's cost follows its sums and firings, and not its ticks. A thread's overruns cost nothing, but a process's repeating alarm takes sums in each period (or each tolerance, if that's longer), even while its firing waits. So a tiny period on a process, with little or no tolerance, makes a long run slow.
+A run's cost follows its sums and firings, and not its ticks. A thread's overruns cost nothing, but a process's repeating alarm takes sums in each period (or each tolerance, if that's longer), even while its firing waits. So a tiny period on a process, with little or no tolerance, makes a long run slow. Give that alarm a looser one.
 
 Most refills aren't simulated one by one, though `refills` counts them all. src/timers.stet explains how for a process on one core, and src/gang.stet for one on several.
 
@@ -85,17 +89,24 @@ These are proved of the code that the package runs, on any number of cores and a
 - Only a run changes it. Sleeping, waking, moving and exiting don't, and a thread that leaves a core gains just the ticks that its process banks.
 - `run_core` charges that core's process and no other, for every tick unless its thread leaves the core. `run` and `run_until_firing` charge a tick for each core in each round, to every process that keeps its cores.
 
-**A process doesn't pass its tolerance unnoticed.** Each check plans for the deadline at the head of the process's queue of alarms. The *ceiling* is that deadline plus the tolerance, less one.
+**A process doesn't pass an alarm's tolerance unnoticed.** Each check plans for the alarm that the process's queue has first by cutoff. The *ceiling* is that alarm's deadline plus its own tolerance, less one.
 - The banked time, the reserve, and all the cores' allowances and loans add up to the ceiling.
 - Between calls, the total isn't above the ceiling. When a run takes a sum, it's one tick above at most. That covers the instants, the timers' floors and scans, the agenda and the gangs' predictions.
-- A sum fires the head of the queue until that isn't due.
+- A sum fires the queue's first alarm by deadline until that isn't due. That the one it then plans for isn't due either is checked at every sum.
 
 **Each sum that the kernel takes by itself halves the time left** below the ceiling. If the process is on k times as many cores as any check has found it on, up to k halves are left.
 
 **An alarm reports each period once, and not early,** given the time used.
-- It's set for the time that its target has used, plus its amount, and with the period that was asked for.
+- It's set for the time that its target has used, plus its amount, with the period and the tolerance that were asked for. Without a tolerance it has the kernel's, and a thread's is 0.
 - It's due exactly when its amount, or another whole period, has been used. A sum judges a process's alarms by the total that it found.
 - When it fires, its firings plus overruns grow by just the periods that it hadn't reported. A firing that's waiting keeps its place, and only its overruns change.
+
+**An extension grants just its amount,** to the limit that the id finds.
+- It's accepted exactly when that's a limit, and would have no more than `max_ticks` left.
+- The deadline moves by the amount. The limit keeps its id, its tolerance and its place among ties, both then and when it fires.
+- A limit that has fired is armed again exactly when its deadline is beyond the time used. A process is then planned for afresh.
+- Each stop adds its own firing, and leaves its target held. `wake` is refused as stopped exactly when the thread or its process is held, and canceling a limit that holds its target changes nothing.
+- `time_left` is the deadline minus the time used.
 
 **A refused call changes nothing.**
 
@@ -103,27 +114,28 @@ The claims on the public calls are in cpualarm.stet. proofs/books.stet defines t
 
 ### Where the proofs stop
 These are only tested, so the rules in NOTES.md aren't proved from end to end:
-- That the head of a queue is its target's earliest alarm, no more than `max_ticks` away, and that only setting an alarm can bring it closer.
-- A thread's own time, as `used`, `check` and `exit_thread` give it.
+- That a queue's first alarms really have its earliest deadline and its earliest cutoff, no more than `max_ticks` away, and that only setting or extending one can bring those closer.
+- A thread's own time, as `used`, `check`, `time_left` and `exit_thread` give it.
 - A thread's own alarms. Their timer is proved to be set for the right tick, but not that a run stops there, or that it counts their overruns as it ends.
 - That `take_firings` hands over every firing, and that `cancel` removes just its own alarm.
-- That a call is only refused when it can't be done, and that `wake` and `sleep` move the thread as asked.
+- That a call other than `extend` is only refused when it can't be done, and that `wake` and `sleep` move the thread as asked.
 - That an alarm that's due fires when its process's last thread leaves its core.
-- That a limit stops its target for good, that nothing else takes a thread off its core during a run, and what a run charges in all to a process that loses a core.
-- The order of firings, that an alarm has only one waiting, and that `run_until_firing` ends at the first.
+- That an id finds its limit from its first firing until it's canceled or its target exits, and that a target stays held until the last of its limits lets go, and no longer.
+- That a limit takes its target off its cores, that nothing else takes a thread off its core during a run, and what a run charges in all to a process that loses a core.
+- The order of firings, that an alarm other than a limit has only one waiting, and that `run_until_firing` ends at the first.
 - The counts in `sums` and `refills`, and the bound on all of an alarm's sums.
 - That ids aren't reused, and that a process's threads and alarms end with it.
 
 | Test | What it checks |
 |-|-|
-| tests/model.tests | The first five rules, after every step of random schedules on up to 300 cores, against a model that counts each tick. It also judges firings that wait, their order, and where `run_until_firing` ends. |
-| tests/sums.tests | The sixth, for one-shot and repeating alarms, processes that spread, and each way to run the cores. |
+| tests/model.tests | The first five rules and the eighth, after every step of random schedules on up to 300 cores, against a model that counts each tick. It also judges firings that wait, their order, and where `run_until_firing` ends. |
+| tests/sums.tests | The sixth, for one-shot and repeating alarms, their own tolerances, extensions, processes that spread, and each way to run the cores. |
 | tests/long.tests | That threads' alarms report every period, however short, on runs too long to take a step for each. |
-| tests/same.tests | That every answer is the same as that of tests/plain, a slower kernel that takes one interrupt at a time. |
+| tests/same.tests | That every answer is the same as that of tests/plain, a slower kernel that takes one interrupt at a time. Alarms' ids are only compared until a limit first lets go. |
 | src/alarms.tests | The queues, against a plain list. |
-| test/readme.sh, test/programs.sh | The seventh rule. New programs outside the project add the package, and are built, released and run: the example above, the demo and two more. `stet test --scripts` runs these. |
+| test/readme.sh, test/programs.sh | The seventh rule. New programs outside the project add the package, and are built, released and run: the example above, the demo and three more. One has a million limits, threads and extensions. `stet test --scripts` runs these. |
 | slow/claims.sh | That the package's claims can be proved in such a program, with no saved proofs, both by `stet prove deps` and by a release. |
 
-slow/claims.sh takes three to six minutes, so the gate doesn't run it. Run it by hand from the project's top after you change the code or its proofs, or run `stet prove --prune`. A proof that passes in the project can still fail in a user's release.
+slow/claims.sh takes two to six minutes, so the gate doesn't run it. Run it by hand from the project's top after you change the code or its proofs, or run `stet prove --prune`. A proof that passes in the project can still fail in a user's release.
 
-Overflow, indexes and each `require` are checked at run time. So are five things about the lists that the proofs don't follow: only a thread's alarm is paused for the rest of a run, a slot that's reused is vacant, a thread that wakes has a live process, a process that exits is on no core, and a limit finds no running thread in its process's list once that has left its cores.
+Overflow, indexes and each `require` are checked at run time. So are five things about the lists that the proofs don't follow: only a thread's alarm is paused for the rest of a run, an alarm that fires hasn't ended, a slot that's reused is vacant, a thread that wakes has a live process, and a process that exits is on no core.

@@ -14,7 +14,7 @@ import ./units { Deadline, Ticks, max_ticks, no_deadline }
 // The share of a process that has no alarm. No core can run out of it, and no split gives so much.
 const unlimited = max_ticks
 
-// Any part of the time that's left until a deadline plus the tolerance.
+// Any part of the time that's left until a deadline plus its tolerance.
 pub type Budget = Int where 0 <= it <= 2 * max_ticks
 
 pub type Account {
