@@ -1,21 +1,25 @@
 # Notes
 
 ## Open questions
-None.
+- What should moving a running thread into a process that a limit holds do? It can't carry on there
+  without breaking rule 5, so the move is refused as `stopped`. The other way is to accept it and put the
+  thread to sleep, which a caller can do today with `sleep` and then the move.
 
 ## Rules that must always hold
 1. My alarm never fires before its amount has been used. Time spent waiting doesn't count.
 2. My alarm never fires later than its own tolerance, whatever else is set on its target, and however my
    threads sleep, wake, move or exit.
-3. My process's total has every tick of its threads exactly once, including those that have exited.
+3. My process's total has every tick that its threads used while they were its own, exactly once,
+   including those that have exited or moved to another process.
 4. At each check, my alarm's firings plus its overruns equal the whole periods that were consumed.
 5. A stopped thread or process uses no tick until every limit that holds it has let go.
 6. Sums are rare: their number follows the logarithm of an alarm's amount, and not the ticks or the
-   sleeps and wakes. Each alarm goes by its own tolerance, and an extension counts as a new setting.
+   sleeps, wakes and moves. Each alarm goes by its own tolerance, and an extension counts as a new setting.
 7. My own program can add the package as README.md says, build with it and be released. I change
    nothing in the package, and grant or trust nothing extra.
 8. However often I extend a limit, it never fires before all that I've granted is used, and its target
    never uses more than that plus the limit's tolerance.
+9. Moving a thread never changes its own time used, or the time left on its own alarms and limits.
 
 ## Other rules
 - A tolerance is in ticks of a process's own time, added over all its cores. An alarm or a limit that's
@@ -33,7 +37,12 @@ None.
   would break a program that matches them all.
 - Time left is the next deadline minus the exact time used. It's none for a one-shot alarm that has
   fired, for anything canceled, and once the target has exited.
-- A process is checked when its last running thread sleeps or exits, if an alarm is due. That takes no sum.
+- A process is checked when its last running thread sleeps, exits or moves away, if an alarm is due. That
+  takes no sum, and a limit that fires then doesn't stop the thread that has moved.
+- A move doesn't check the new process. A running thread joins it as one that wakes does.
+- A sleeping thread can move into or out of a process that a limit holds. Only its new process's limits,
+  and its own, then decide whether it can wake.
+- If both the thread and the process have exited, a move is refused as `no_such_thread`.
 - `sums` counts the checks of a process that's on at least one core. It doesn't count calls of `used`
   or `time_left`.
 - A process's repeating alarm goes on taking sums while its firing waits. A looser tolerance is the cure.
