@@ -221,8 +221,7 @@ pub fn Kernel.spawn_process(edit self) -> ProcessId {
 pub fn Kernel.spawn_thread(edit self, process: ProcessId) -> ThreadId fails Refusal {
   owner = @find_process(process)
   slot = @threads.add(Thread { process: owner })
-  @link_threads(@processes.at(owner).last_thread, slot)
-  @processes.at(owner).last_thread = slot
+  @append_thread(slot, owner)
   prove @has_books_of(old self)
   @threads.id_at(slot)
 }
@@ -244,6 +243,24 @@ pub fn Kernel.wake(edit self, thread: ThreadId, core: Int) fails Refusal {
 pub fn Kernel.sleep(edit self, thread: ThreadId) fails Refusal {
   slot = @find_thread(thread)
   if @threads.at(slot).state is :running { @put_to_sleep(slot) }
+}
+
+// Hands a thread to another process, with its id, its own time, and its own alarms and limits. To
+// its old process, it's as if it had exited. A running thread carries on, on the same core, so it
+// can't be moved to a process that a limit holds.
+pub fn Kernel.move_thread(edit self, thread: ThreadId, process: ProcessId) fails Refusal {
+  slot = @find_thread(thread)
+  owner = @find_process(process)
+  if @threads.at(slot).process == owner { return }
+  if @threads.at(slot).state is :running {
+    if @processes.at(owner).queue.is_held() { fail :stopped }
+    core = @threads.at(slot).used_or_core
+    @put_to_sleep(slot)
+    @change_process(slot, owner)
+    @occupy(core, slot)
+  } else {
+    @change_process(slot, owner)
+  }
 }
 
 // Ends a thread and its alarms, and returns the time that it used. That time stays in its process's

@@ -552,3 +552,154 @@ test "an extension can't leave more than the largest amount to go" {
   kernel.extend(limit, max_ticks - 5)
   expect kernel.time_left(limit) == max_ticks and kernel.take_firings().is_empty()
 }
+
+// Makes a kernel of one core, with two processes. The first has a thread, which is awake.
+fn with_one_worker(tolerance: Ticks = 0) -> (Kernel, ProcessId, ProcessId, ThreadId) {
+  var kernel = Kernel.new(cores: 1, tolerance)
+  (p, threads) = kernel.start_job(1)
+  q = kernel.spawn_process()
+  (kernel, p, q, threads[0])
+}
+
+fn Kernel.times_of(self, p: ProcessId, q: ProcessId, thread: ThreadId) -> (Int, Int, Int) {
+  (@used(:process(p)), @used(:process(q)), @used(:thread(thread)))
+}
+
+test "a running thread that's moved carries on, and its ticks count in its new process" {
+  var (kernel, p, q, worker) = with_one_worker()
+  kernel.run(30)
+  kernel.move_thread(worker, q)
+  kernel.run(20)
+  expect kernel.thread_on(0) == worker and kernel.times_of(p, q, worker) == (30, 20, 50)
+}
+
+test "a sleeping thread that's moved stays asleep" {
+  var (kernel, p, q, worker) = with_one_worker()
+  kernel.run(10)
+  kernel.sleep(worker)
+  kernel.move_thread(worker, q)
+  kernel.run(10)
+  expect kernel.thread_on(0) is none and kernel.used(:process(q)) == 0
+  kernel.wake(worker, 0)
+  kernel.run(5)
+  expect kernel.times_of(p, q, worker) == (10, 5, 15)
+}
+
+test "a thread takes its alarms, its limits and their waiting firings with it" {
+  var (kernel, p, q, worker) = with_one_worker()
+  target = Target.thread(worker)
+  alarm = kernel.set_alarm(target, after: 25, period: 25)
+  limit = kernel.set_limit(target, after: 70)
+  kernel.run(30)
+  kernel.move_thread(worker, q)
+  expect kernel.time_left(alarm) == 20 and kernel.time_left(limit) == 40
+  kernel.run(100)
+  expect kernel.take_firings() == [
+    Firing { alarm, target, action: :notify, due: 25, used: 25, overruns: 1 },
+    Firing { alarm: limit, target, action: :stop, due: 70, used: 70, overruns: 0 },
+  ]
+
+  expect kernel.times_of(p, q, worker) == (30, 40, 70)
+}
+
+test "a process's alarms stay with it, and are on time as threads come and go" {
+  var kernel = Kernel.new(cores: 2)
+  (p, threads) = kernel.start_job(2)
+  q = kernel.spawn_process()
+  alarms = [kernel.set_alarm(:process(p), after: 100), kernel.set_alarm(:process(q), after: 100)]
+  kernel.run(20)
+  kernel.move_thread(threads[1], q)
+  for (ticks, alarm, job) in [(60, alarms[0], p), (40, alarms[1], q)] {
+    expect kernel.run_until_firing(1000) == ticks
+    expect kernel.take_firings() == [
+      Firing { alarm, target: :process(job), action: :notify, due: 100, used: 100, overruns: 0 },
+    ]
+  }
+
+  expect kernel.used(:process(p)) == 140
+}
+
+test "a thread that's moved ends with its new process, and not with its old one" {
+  var (kernel, p, q, worker) = with_one_worker()
+  kernel.run(30)
+  kernel.move_thread(worker, q)
+  expect kernel.exit_process(p) == 30 and kernel.thread_on(0) == worker
+  kernel.run(10)
+  expect kernel.exit_process(q) == 10 and kernel.thread_on(0) is none
+  expect kernel.used(:thread(worker)) fails :no_such_thread
+}
+
+test "a move is refused if the thread or the process has exited" {
+  var (kernel, p, q, worker) = with_one_worker()
+  kernel.run(5)
+  kernel.move_thread(worker, p)
+  kernel.exit_process(q)
+  expect kernel.move_thread(worker, q) fails :no_such_process
+  kernel.run(5)
+  expect kernel.thread_on(0) == worker and kernel.used(:process(p)) == 10
+  kernel.exit_thread(worker)
+  expect kernel.move_thread(worker, each(p, q)) fails :no_such_thread
+}
+
+test "a thread can be moved back and forth" {
+  var (kernel, p, q, worker) = with_one_worker()
+  for _ in 0..1000 {
+    kernel.run(1)
+    kernel.move_thread(worker, q)
+    kernel.run(2)
+    kernel.move_thread(worker, p)
+  }
+
+  expect kernel.times_of(p, q, worker) == (1000, 2000, 3000)
+}
+
+test "what's due fires as a process's last running thread moves away, and doesn't stop it" {
+  var (kernel, p, q, worker) = with_one_worker(tolerance: 100)
+  limit = kernel.set_limit(:process(p), after: 10)
+  own = kernel.set_limit(:thread(worker), after: 50)
+  kernel.run(20)
+
+  // A move to its own process isn't leaving it.
+  kernel.move_thread(worker, p)
+  expect kernel.take_firings().is_empty()
+
+  kernel.move_thread(worker, q)
+  expect kernel.take_stops() == [(limit, 10, 20)] and kernel.sums == 1
+  expect kernel.time_left(own) == 30
+  kernel.run(5)
+  expect kernel.times_of(p, q, worker) == (20, 5, 25)
+}
+
+test "a thread can leave a stopped process, and can only join one while it's asleep" {
+  var (kernel, p, q, worker) = with_one_worker()
+  limit = kernel.set_limit(:process(p), after: 10)
+  kernel.run(100)
+  kernel.move_thread(worker, p)
+  kernel.move_thread(worker, q)
+  kernel.wake(worker, 0)
+  expect kernel.move_thread(worker, p) fails :stopped
+  kernel.run(5)
+  expect kernel.times_of(p, q, worker) == (10, 5, 15)
+
+  kernel.sleep(worker)
+  kernel.move_thread(worker, p)
+  expect kernel.wake(worker, 0) fails :stopped
+  kernel.extend(limit, 7)
+  kernel.wake(worker, 0)
+  kernel.run(100)
+  expect kernel.times_of(p, q, worker) == (17, 5, 22)
+}
+
+test "a thread that its own limit holds is still held in its new process" {
+  var (kernel, p, q, worker) = with_one_worker()
+  limit = kernel.set_limit(:thread(worker), after: 10)
+  kernel.run(100)
+  kernel.move_thread(worker, q)
+  expect kernel.exit_process(p) == 10 and kernel.time_left(limit) == 0
+  expect kernel.wake(worker, 0) fails :stopped
+  kernel.extend(limit, 5)
+  kernel.wake(worker, 0)
+  kernel.run(100)
+  expect kernel.take_stops() == [(limit, 10, 10), (limit, 15, 15)]
+  expect kernel.used(:process(q)) == 5
+}
