@@ -118,7 +118,7 @@ fn World.step(edit self) {
   thread = @owners.key_at(@rng.below(@owners.size))
   process = @owners[thread]
   target: Target = if @rng.below(4) == 0 { :thread(thread) } else { :process(process) }
-  match @rng.below(108) {
+  match @rng.below(118) {
     0..=34 => @wake(thread, @rng.below(@running.size))
     35..=74 => @run()
     75..=84 => @sleep(thread)
@@ -130,7 +130,8 @@ fn World.step(edit self) {
     94..=95 => @check(target)
     96..=98 => @exit_thread(thread)
     99 => @exit_process(process)
-    else => @extend()
+    100..=107 => @extend()
+    else => @move_thread(thread, @processes[@rng.below(@processes.size)])
   }
 }
 
@@ -166,6 +167,19 @@ fn World.sleep(edit self, thread: ThreadId) {
   sums = @kernel.sums
   @kernel.sleep(thread)
   @take_off_cores(:thread(thread))
+  expect @kernel.sums == sums
+}
+
+// The thread's time, its alarms and its core aren't touched here, so `judge` expects them to stay.
+fn World.move_thread(edit self, thread: ThreadId, process: ProcessId) {
+  if @running.has(thread) and @is_held(:process(process)) {
+    expect @kernel.move_thread(thread, process) fails :stopped
+    return
+  }
+
+  sums = @kernel.sums
+  @kernel.move_thread(thread, process)
+  @owners[thread] = process
   expect @kernel.sums == sums
 }
 

@@ -145,6 +145,34 @@ test "each extension takes no more sums than a new limit would" (
   }
 }
 
+test "workers that go back and forth between two jobs add no sums to either one's limit" (
+  seed: u32,
+  cores: Cores,
+  amount_bits: Bits,
+  tolerance: u16,
+) {
+  var job = Job.new(seed, cores, tolerance, driver: :alone)
+  job.spread_to(cores)
+  other = job.kernel.spawn_process()
+  amount = 1 + job.rng.below(1 << amount_bits)
+
+  // Each has had all of the workers, so neither one spreads.
+  for process in [job.process, other] {
+    for thread in job.threads { job.kernel.move_thread(thread, process) }
+    job.kernel.set_limit(:process(process), amount)
+  }
+
+  while job.kernel.take_firings().is_empty() {
+    core = job.rng.below(cores)
+    job.kernel.move_thread(job.threads[core], [job.process, other][job.rng.below(2)])
+    job.kernel.run_core(core, 1 + job.rng.below(1 + (amount + tolerance) / 500))
+  }
+
+  most = max(job.kernel.used(:process(job.process)), job.kernel.used(:process(other)))
+  expect amount <= most <= amount + tolerance
+  expect job.kernel.sums <= 2 * (2 + halvings(amount, tolerance))
+}
+
 test "one long run of even cores takes a few sums for each period" {
   (cores, period, periods) = (each(1, 2, 7, 64, 300), (1 << 40) + each(0, 12_345), 100)
   var job = Job.new(seed: 0, cores, tolerance: each(0, 10_000), driver: :together)
