@@ -18,6 +18,7 @@ type Pair {
   rng: Rng,
   own_in_four: Int,  // How many alarms in four are given a tolerance.
   extends: Bool,
+  moves: Bool,
   processes: List<ProcessId> = [],
   threads: List<ThreadId> = [],  // Some of these threads have exited, and some alarms have ended.
   alarms: List<AlarmId> = [],
@@ -52,12 +53,14 @@ fn compare(shape: Shape, take rng: Rng, steps: Int) {
     shape,
     own_in_four: [0, 1, 3][rng.below(3)],
     extends: rng.below(2) == 0,
+    moves: rng.below(2) == 0,
     rng,
   }
 
   for _ in 0..shape.jobs { pair.processes.push(pair.spawn_process()) }
   pair.fill_idle_cores()
   for _ in 0..steps {
+    if pair.moves and pair.rng.below(3) == 0 { pair.move_thread() }
     pair.step()
     expect (pair.fast.sums, pair.fast.refills) == (pair.plain.sums, pair.plain.refills)
     if pair.rng.below(4) != 0 { pair.take_firings() }
@@ -137,6 +140,13 @@ fn Pair.fill_idle_cores(edit self) {
 
 fn Pair.wake(edit self, thread: ThreadId, core: Int) {
   expect refusal(() => @fast.wake(thread, core)) == refusal(() => @plain.wake(twin(thread), core))
+}
+
+fn Pair.move_thread(edit self) {
+  thread = if @rng.below(4) == 0 { @threads[@rng.below(@threads.size)] } else { @any_thread() }
+  process = @processes[@rng.below(@processes.size)]
+  expect refusal(() => @fast.move_thread(thread, process))
+    == refusal(() => @plain.move_thread(twin(thread), twin(process)))
 }
 
 fn Pair.set_alarm(edit self, target: Target) {

@@ -130,6 +130,22 @@ pub fn Kernel.sleep(edit self, thread: ThreadId) fails Refusal {
   if runner.core is some(core) { @put_to_sleep(core) }
 }
 
+// Hands a thread to another process. A running one carries on, unless that process is stopped.
+pub fn Kernel.move_thread(edit self, thread: ThreadId, process: ProcessId) fails Refusal {
+  mover = @threads.get(thread) else fail :no_such_thread
+  if not @processes.has(process) { fail :no_such_process }
+  if mover.process == process { return }
+  if mover.core is not none and @processes.at(process).queue.is_held() { fail :stopped }
+
+  // It leaves its old process as it would by exiting.
+  @sleep(thread)
+  _ = @members.remove_member(thread)
+
+  @members.put(process, thread)
+  @threads.at(thread).process = process
+  if mover.core is some(core) { @wake(thread, core) }
+}
+
 // Ends a thread and its alarms, and returns the time that it used. That time stays in its process's
 // total.
 pub fn Kernel.exit_thread(edit self, thread: ThreadId) -> ignorable Int fails Refusal {
