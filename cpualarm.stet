@@ -249,6 +249,19 @@ pub fn Kernel.sleep(edit self, thread: ThreadId) fails Refusal {
 // its old process, it's as if it had exited. A running thread carries on, on the same core, so it
 // can't be moved to a process that a limit holds.
 pub fn Kernel.move_thread(edit self, thread: ThreadId, process: ProcessId) fails Refusal {
+  claim succeeds == (old self).can_move(thread, process)
+  claim if (old self).is_in(thread, process) { identical(self, old self) }
+  claim if succeeds and (old self).is_at_rest() {
+    @is_in(thread, process) and @has_only_moved(old self, thread) and @sums == old @sums
+  }
+
+  // No alarm or firing changes, unless one of the old process's alarms is due.
+  claim if (old self).is_at_rest()
+      and (old @threads).find(thread) is some(found)
+      and not (old self).is_process_due(found) {
+    identical(@alarms, old @alarms)
+  }
+
   slot = @find_thread(thread)
   owner = @find_process(process)
   if @threads.at(slot).process == owner { return }
@@ -256,7 +269,13 @@ pub fn Kernel.move_thread(edit self, thread: ThreadId, process: ProcessId) fails
     if @processes.at(owner).queue.is_held() { fail :stopped }
     core = @threads.at(slot).used_or_core
     @put_to_sleep(slot)
+    spec left = self
+    prove if (old self).is_at_rest() {
+      @is_at_rest() and @has_only_put_to_sleep(old self, slot) and @cores[core].thread == no_slot
+    }
+
     @change_process(slot, owner)
+    prove if (old self).is_at_rest() { @has_books_of(left) and @is_at_rest() }
     @occupy(core, slot)
   } else {
     @change_process(slot, owner)

@@ -126,6 +126,103 @@ spec fn Kernel.is_stopped(self, id: ThreadId) -> Bool {
     or (@processes.slots().get(thread.process) is some(process) and process.queue.is_held())
 }
 
+spec fn Kernel.is_in(self, thread: ThreadId, process: ProcessId) -> Bool {
+  @threads.find(thread) is some(slot) and @processes.find(process) == @threads.slots()[slot].process
+}
+
+// Neither has exited, and the move wouldn't put a stopped process on a core.
+spec fn Kernel.can_move(self, thread: ThreadId, process: ProcessId) -> Bool {
+  slot = @threads.find(thread) else return false
+  owner = @processes.find(process) else return false
+  @is_in(thread, process)
+    or @threads.slots()[slot].state is :asleep
+    or not @processes.slots()[owner].queue.is_held()
+}
+
+// The first alarm of this thread's process is due.
+spec fn Kernel.is_process_due(self, slot: Slot) -> Bool {
+  owner = @threads.slots().get(slot)?.process else return false
+  process = @processes.slots().get(owner) else return false
+  @alarms.first_deadline(process.queue) <= @books().total(owner)
+}
+
+// Each thread has the same id, time and queue, and each core has the same thread. Only this one can
+// have changed its process.
+spec fn Kernel.has_only_moved(self, before: Kernel, id: ThreadId) -> Bool {
+  @threads.slots().size == before.threads.slots().size
+    and (every slot, thread in @threads.slots() {
+      earlier = before.threads.slots()[slot]
+      (thread.tag, thread.queue, thread.state) == (earlier.tag, earlier.queue, earlier.state)
+        and @time_used_by(thread) == before.time_used_by(earlier)
+        and (thread.process == earlier.process
+          or (before.threads.find(id) is some(own) and own == slot))
+    })
+    and @cores.size == before.cores.size
+    and every at, core in @cores { core.thread == before.cores[at].thread }
+}
+
+spec fn Kernel.is_on_no_core(self, slot: Slot) -> Bool {
+  @processes.slots().get(slot) is some(process) and process.account.running == 0
+}
+
+// Only the alarms, and the processes' plans, have changed.
+spec fn Kernel.has_only_checked(self, before: Kernel) -> Bool {
+  identical(self, Kernel { ..before, alarms: @alarms, processes: @processes })
+    and @has_same_processes(before)
+}
+
+// This thread has left its core with its own time, and no other has been touched.
+spec fn Kernel.has_only_put_to_sleep(self, before: Kernel, slot: Slot) -> Bool {
+  @sums == before.sums
+    and @has_same_processes(before)
+    and @threads.slots().size == before.threads.slots().size
+    and (every other, thread in before.threads.slots() {
+      asleep = @threads.slots()[other]
+      if other == slot {
+        asleep == Thread { ..thread, state: :asleep, used_or_core: asleep.used_or_core }
+          and asleep.used_or_core == before.time_used_by(thread)
+      } else {
+        asleep == thread
+      }
+    })
+    and @cores.size == before.cores.size
+    and every at, core in before.cores {
+      now = @cores[at]
+      if core.thread == slot {
+        now.thread == no_slot
+      } else {
+        (now.thread, now.used_before, now.since) == (core.thread, core.used_before, core.since)
+      }
+    }
+}
+
+// Only the lists of threads have changed, and this thread's process.
+spec fn Kernel.has_only_regrouped(self, before: Kernel, slot: Slot) -> Bool {
+  identical(self, Kernel { ..before, threads: @threads, processes: @processes })
+    and @has_same_processes(before)
+    and @threads.slots().size == before.threads.slots().size
+    and every other, thread in @threads.slots() {
+      earlier = before.threads.slots()[other]
+      process = if other == slot { thread.process } else { earlier.process }
+      thread == Thread { ..earlier, process, previous: thread.previous, next: thread.next }
+    }
+}
+
+spec fn Kernel.has_same_processes(self, before: Kernel) -> Bool {
+  @processes.slots().size == before.processes.slots().size
+    and every slot, process in @processes.slots() {
+      process.tag == before.processes.slots()[slot].tag
+    }
+}
+
+spec fn Kernel.time_used_by(self, thread: Thread) -> Int {
+  if thread.state is :running and @cores.get(thread.used_or_core) is some(core) {
+    core.used_before + @rounds.current - core.since
+  } else {
+    thread.used_or_core
+  }
+}
+
 spec fn Kernel.tolerance_for(self, target: Target, given: Ticks?) -> Int {
   if target is :thread(_) { 0 } else { given else @tolerance }
 }
