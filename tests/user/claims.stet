@@ -3,8 +3,9 @@ import cpualarm { AlarmId, Kernel, ProcessId }
 
 // Lets a job run until its limit stops it, or for a million rounds.
 fn supervise(edit kernel: Kernel, job: ProcessId) -> Int {
-  thread = kernel.spawn_thread(job)
+  thread = kernel.spawn_thread(kernel.spawn_process())
   kernel.wake(thread, 0)
+  kernel.move_thread(thread, job)
   kernel.cancel(kernel.set_alarm(:thread(thread), after: 5, period: 5))
   kernel.run_core(0, 10)
   kernel.sleep(thread)

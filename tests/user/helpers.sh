@@ -37,3 +37,17 @@ release_without_proofs() {
   stet release --fresh
   grep 'claims: .* not proved here, because they all belong to packages' out/main.report
 }
+
+# Tries the program in a file, which has to print what's on standard input.
+try_program() (
+  name=$(basename "$1" .stet)
+  cat > "$work/$name.expected"
+
+  stet build "$1" -o "$work/$name.inside"
+  copy_program "$name" "$1"
+  expect_output "$work/$name.inside" "$work/$name.expected"
+  stet build
+  expect_output tmp/main "$work/$name.expected"
+  release_without_proofs
+  expect_output out/main "$work/$name.expected"
+)
