@@ -41,6 +41,7 @@ A target is `:thread(id)` or `:process(id)`. A call that can't be done fails wit
 |-|-|
 | `spawn_process()`, `spawn_thread(process)` | Makes an empty process, or a sleeping thread. |
 | `wake(thread, core)`, `sleep(thread)`, `thread_on(core)` | Puts a thread on an idle core, takes it off, or says who's there. |
+| `move_thread(thread, process)` | Hands a thread to another process, running or asleep. |
 | `exit_thread(thread)`, `exit_process(process)` | Ends it and its alarms, and returns its final time. |
 | `run(ticks)`, `run_core(core, ticks)` | Lets all the cores run, or just one. |
 | `run_until_firing(ticks)` | Like `run`, but ends at the first firing, and returns how long it ran. That's 0 if a firing is already waiting. |
@@ -59,6 +60,38 @@ A thread's alarm fires on its exact tick. A process's alarm may fire up to its `
 A limit that has fired *holds* its target until extensions put its deadline beyond the time used. Then it lets go, and will fire again under the same id. Ticks that were used past the old deadline are paid from the extension, so `extend(limit, more - left)` leaves `more` to go, where `left` is its time left. Once no limit holds a thread or its process, you can `wake` it. Nothing goes back on a core by itself.
 
 An *overrun* is a period that got no firing of its own, because it ended within the tolerance, or while the alarm's last firing was still waiting to be taken. A limit has none, since each stop has its own firing.
+
+## Handing a worker to the next job
+`move_thread` lends one thread to one job after another. The thread keeps its id, its own time, and its own alarms and limits, with any firings that are waiting. This worker's limit follows it:
+
+```stet
+import local/cpualarm { Kernel }
+
+fn main() {
+  var kernel = Kernel.new(cores: 1)
+  (first, next) = (kernel.spawn_process(), kernel.spawn_process())
+  worker = kernel.spawn_thread(first)
+  kernel.set_limit(:thread(worker), after: 70)
+  kernel.wake(worker, 0)
+  kernel.run(30)
+
+  kernel.move_thread(worker, next)
+  kernel.run(100)
+
+  Console.print("the jobs used {kernel.used(:process(first))} and {kernel.used(:process(next))}")
+  Console.print("the worker was stopped at {kernel.used(:thread(worker))}")
+}
+```
+```text
+the jobs used 30 and 40
+the worker was stopped at 70
+```
+
+To its old process, it's as if the thread had exited: that process keeps the ticks so far, and its own alarms and limits. Later ticks count in the new process, and the thread ends when that one exits. Moving a thread to the process that it's in does nothing.
+
+A running thread carries on, on the same core, and a sleeping one stays asleep. So moving a running thread to a process that a limit holds is refused as `stopped`. Put it to sleep first, or extend the limit.
+
+A move takes no sum, and costs about as much as a sleep and a wake, however many threads and alarms there are.
 
 ## How sums stay rare
 A tick only moves its own core's counter. An alarm's *cutoff* is its deadline plus its own tolerance. At each sum, half the time that's left until a process's earliest cutoff is split into allowances for its running cores, and half is kept in reserve. A core that runs out, or a thread that wakes, draws on the reserve. A thread that sleeps or exits gives back what it didn't use. The next sum comes when a core runs out and the reserve is empty.
@@ -86,7 +119,7 @@ These are proved of the code that the package runs, on any number of cores and a
 
 **A process's total is exact.**
 - `used`, `check`, `exit_process` and every sum give its banked time plus its ticks on each core that it's on.
-- Only a run changes it. Sleeping, waking, moving and exiting don't, and a thread that leaves a core gains just the ticks that its process banks.
+- Only a run changes it. Sleeping, waking, exiting and moving to another core or process don't, and a thread that leaves a core gains just the ticks that its process banks.
 - `run_core` charges that core's process and no other, for every tick unless its thread leaves the core. `run` and `run_until_firing` charge a tick for each core in each round, to every process that keeps its cores.
 
 **A process doesn't pass an alarm's tolerance unnoticed.** Each check plans for the alarm that the process's queue has first by cutoff. The *ceiling* is that alarm's deadline plus its own tolerance, less one.
@@ -108,6 +141,11 @@ These are proved of the code that the package runs, on any number of cores and a
 - Each stop adds its own firing, and leaves its target held. `wake` is refused as stopped exactly when the thread or its process is held, and canceling a limit that holds its target changes nothing.
 - `time_left` is the deadline minus the time used.
 
+**A move keeps the thread's own time.**
+- It's accepted exactly when the thread and the process are both there, unless it would bring a running thread into a process that's held. A move to the thread's own process changes nothing.
+- The thread is then in the new process. Every thread keeps its id, its time used, and its core or its sleep, and no other changes process. It takes no sum.
+- Unless the old process's first alarm is due, no alarm or firing changes. So the time left on the thread's alarms and limits is the same.
+
 **A refused call changes nothing.**
 
 The claims on the public calls are in cpualarm.stet. proofs/books.stet defines their terms, and proofs/theorems.stet has `no_alarm_is_missed` and `each_sum_halves_the_time_left`. To read a file without its proofs, run `stet doc FILE --code`.
@@ -115,25 +153,26 @@ The claims on the public calls are in cpualarm.stet. proofs/books.stet defines t
 ### Where the proofs stop
 These are only tested, so the rules in NOTES.md aren't proved from end to end:
 - That a queue's first alarms really have its earliest deadline and its earliest cutoff, no more than `max_ticks` away, and that only setting or extending one can bring those closer.
-- A thread's own time, as `used`, `check`, `time_left` and `exit_thread` give it.
+- That a thread's own time, as `used`, `check`, `time_left` and `exit_thread` give it, counts each of its ticks.
+- That a move leaves the thread's alarms and their firings alone when one of its old process's is due.
 - A thread's own alarms. Their timer is proved to be set for the right tick, but not that a run stops there, or that it counts their overruns as it ends.
 - That `take_firings` hands over every firing, and that `cancel` removes just its own alarm.
-- That a call other than `extend` is only refused when it can't be done, and that `wake` and `sleep` move the thread as asked.
+- That a call other than `extend` or `move_thread` is only refused when it can't be done, and that `wake` and `sleep` move the thread as asked.
 - That an alarm that's due fires when its process's last thread leaves its core.
 - That an id finds its limit from its first firing until it's canceled or its target exits, and that a target stays held until the last of its limits lets go, and no longer.
 - That a limit takes its target off its cores, that nothing else takes a thread off its core during a run, and what a run charges in all to a process that loses a core.
 - The order of firings, that an alarm other than a limit has only one waiting, and that `run_until_firing` ends at the first.
 - The counts in `sums` and `refills`, and the bound on all of an alarm's sums.
-- That ids aren't reused, and that a process's threads and alarms end with it.
+- That ids aren't reused, and that a process's threads and alarms end with it, including a thread that has moved in, and not one that has moved out.
 
 | Test | What it checks |
 |-|-|
-| tests/model.tests | The first five rules and the eighth, after every step of random schedules on up to 300 cores, against a model that counts each tick. It also judges firings that wait, their order, and where `run_until_firing` ends. |
-| tests/sums.tests | The sixth, for one-shot and repeating alarms, their own tolerances, extensions, processes that spread, and each way to run the cores. |
+| tests/model.tests | The first five rules, the eighth and the ninth, after every step of random schedules on up to 300 cores, against a model that counts each tick. It also judges firings that wait, their order, and where `run_until_firing` ends. |
+| tests/sums.tests | The sixth, for one-shot and repeating alarms, their own tolerances, extensions, moves, processes that spread, and each way to run the cores. |
 | tests/long.tests | That threads' alarms report every period, however short, on runs too long to take a step for each. |
 | tests/same.tests | That every answer is the same as that of tests/plain, a slower kernel that takes one interrupt at a time. Alarms' ids are only compared until a limit first lets go. |
 | src/alarms.tests | The queues, against a plain list. |
-| test/readme.sh, test/programs.sh | The seventh rule. New programs outside the project add the package, and are built, released and run: the example above, the demo and three more. One has a million limits, threads and extensions. `stet test --scripts` runs these. |
+| test/readme.sh, test/programs.sh, test/large.sh | The seventh rule. New programs outside the project add the package, and are built, released and run: the examples above, the demo and four more. One has a million limits, threads and extensions, and one makes three million moves. `stet test --scripts` runs these. |
 | slow/claims.sh | That the package's claims can be proved in such a program, with no saved proofs, both by `stet prove deps` and by a release. |
 
 slow/claims.sh takes two to six minutes, so the gate doesn't run it. Run it by hand from the project's top after you change the code or its proofs, or run `stet prove --prune`. A proof that passes in the project can still fail in a user's release.

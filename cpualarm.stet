@@ -1,6 +1,7 @@
 // A simulated kernel with alarms on the processor time that threads and processes use.
 //
 // The caller is the scheduler: it puts threads on cores, takes them off, and lets the cores run.
+// It can also hand a thread from one process to the next, with `move_thread`.
 
 pub module
 

@@ -2,17 +2,27 @@
 # A new program that follows README.md builds, prints what it shows, and can be released.
 . tests/user/helpers.sh
 
-cat > "$work/expected" <<'END'
+# Tries the example with this number, which has to print what's on standard input.
+try_example() (
+  cat > "$work/expected"
+  readme_block text "$1" | diff "$work/expected" -
+
+  readme_block stet "$1" > "$work/example.stet"
+  new_program "example$1" < "$work/example.stet"
+  stet build
+  expect_output tmp/main "$work/expected"
+
+  release_without_proofs
+  expect_output out/main "$work/expected"
+)
+
+try_example 1 <<'END'
 notify at 300072, with 2 overruns
 stop at 1000100, with 0 overruns
 1000100 ticks took 6 sums
 END
-readme_block text | diff "$work/expected" -
 
-readme_block stet > "$work/example.stet"
-new_program example < "$work/example.stet"
-stet build
-expect_output tmp/main "$work/expected"
-
-release_without_proofs
-expect_output out/main "$work/expected"
+try_example 2 <<'END'
+the jobs used 30 and 40
+the worker was stopped at 70
+END

@@ -5,9 +5,10 @@ package=$PWD
 work=$(mktemp -d)
 trap 'rm -rf "$work"' EXIT
 
-# Prints README.md's block of code in a language.
+# Prints one of README.md's blocks of code in a language. They're numbered from 1.
 readme_block() {
-  awk -v start="\`\`\`$1" '/^```/ { inside = ($0 == start); next } inside' "$package/README.md"
+  awk -v start="\`\`\`$1" -v number="$2" \
+    '/^```/ { inside = ($0 == start && ++seen == number); next } inside' "$package/README.md"
 }
 
 # Makes a program whose source is on standard input, adds the package, and goes to its folder.
