@@ -115,55 +115,77 @@ A run's cost follows its sums and firings, and not its ticks. A thread's overrun
 Most refills aren't simulated one by one, though `refills` counts them all. src/timers.stet explains how for a process on one core, and src/gang.stet for one on several.
 
 ## What's proved, and what's tested
-These are proved of the code that the package runs, on any number of cores and after any series of calls. They cover the calls that return, so they don't rule out a panic, an endless loop or a slow call.
+The proofs are of the code that the package runs, on any number of cores and after any series of calls. They cover the calls that return, so they don't rule out a panic, an endless loop or a slow call.
+
+Each rule below is proved only as far as its points go. For alarms, the single steps are proved, but not the whole way from setting to firing. So **it's only tested that your alarm does fire in time, and that your limit does stop its target.**
 
 **A process's total is exact.**
-- `used`, `check`, `exit_process` and every sum give its banked time plus its ticks on each core that it's on.
-- Only a run changes it. Sleeping, waking, exiting and moving to another core or process don't, and a thread that leaves a core gains just the ticks that its process banks.
-- `run_core` charges that core's process and no other, for every tick unless its thread leaves the core. `run` and `run_until_firing` charge a tick for each core in each round, to every process that keeps its cores.
+- `used`, `check`, `exit_process` and every sum give its ticks on the cores that it has left, plus its ticks on those that it's on.
+- Only a run changes it. Sleeping, waking, exiting and moving don't. When a thread leaves a core, it and its process keep the same ticks from there.
+- `run_core` charges that core's process and no other, for every tick unless its thread leaves the core.
+- `run` and `run_until_firing` charge a process for every tick on each of its cores, if it keeps them all.
 
-**A process doesn't pass an alarm's tolerance unnoticed.** Each check plans for the alarm that the process's queue has first by cutoff. The *ceiling* is that alarm's deadline plus its own tolerance, less one.
-- The banked time, the reserve, and all the cores' allowances and loans add up to the ceiling.
-- Between calls, the total isn't above the ceiling. When a run takes a sum, it's one tick above at most. That covers the instants, the timers' floors and scans, the agenda and the gangs' predictions.
-- A sum fires the queue's first alarm by deadline until that isn't due. That the one it then plans for isn't due either is checked at every sum.
+**A process's alarm isn't late.** The kernel gives a process a *ceiling*, which is meant to be one tick below its earliest cutoff. The proved part is that it keeps to that ceiling.
+- Between calls, the total isn't above the ceiling. When a run takes a sum, it's one tick above at most.
+- A sum fires alarms until the first in line isn't due. That the next ceiling's alarm isn't due either is checked at every sum.
 
-**Each sum that the kernel takes by itself halves the time left** below the ceiling. If the process is on k times as many cores as any check has found it on, up to k halves are left.
+**Sums are rare.**
+- By each sum that the kernel takes by itself, at most half of the time that the last check left below the ceiling remains. If the process has spread to k times as many cores as any check has found it on, that's k times as much.
 
 **An alarm reports each period once, and not early,** given the time used.
-- It's set for the time that its target has used, plus its amount, with the period and the tolerance that were asked for. Without a tolerance it has the kernel's, and a thread's is 0.
+- Its deadline is the time that its target has used, plus its amount. It has the period and the tolerance that you asked for. Without a tolerance it has the kernel's, and a thread's is 0.
 - It's due exactly when its amount, or another whole period, has been used. A sum judges a process's alarms by the total that it found.
 - When it fires, its firings plus overruns grow by just the periods that it hadn't reported. A firing that's waiting keeps its place, and only its overruns change.
 
-**An extension grants just its amount,** to the limit that the id finds.
-- It's accepted exactly when that's a limit, and would have no more than `max_ticks` left.
-- The deadline moves by the amount. The limit keeps its id, its tolerance and its place among ties, both then and when it fires.
-- A limit that has fired is armed again exactly when its deadline is beyond the time used. A process is then planned for afresh.
-- Each stop adds its own firing, and leaves its target held. `wake` is refused as stopped exactly when the thread or its process is held, and canceling a limit that holds its target changes nothing.
+**An extension grants just its amount.**
+- It's accepted exactly when the id finds a limit, which would then have no more than `max_ticks` left.
+- The deadline moves by the amount, and a process gets a new ceiling. The limit keeps its id, its tolerance and its place among ties, both then and when it fires.
+- A limit that has fired lets go exactly when an extension puts its deadline beyond the time used.
 - `time_left` is the deadline minus the time used.
+
+**A stopped target stays stopped.**
+- Each stop adds its own firing, and leaves its target held.
+- `wake` is refused as `stopped` exactly when the thread or its process is held.
+- Canceling a limit that holds its target changes nothing.
 
 **A move keeps the thread's own time.**
 - It's accepted exactly when the thread and the process are both there, unless it would bring a running thread into a process that's held. A move to the thread's own process changes nothing.
-- The thread is then in the new process. Every thread keeps its id, its time used, and its core or its sleep, and no other changes process. It takes no sum.
-- Unless the old process's first alarm is due, no alarm or firing changes. So the time left on the thread's alarms and limits is the same.
+- The thread is then in the new process, and no other thread has changed process. Every thread keeps its id, its time used, and its core or its sleep. `sums` doesn't change.
+- The thread keeps its alarms and limits, their time left and their waiting firings. This is proved unless an alarm of the old process is due.
 
 **A refused call changes nothing.**
 
 The claims on the public calls are in cpualarm.stet. proofs/books.stet defines their terms, and proofs/theorems.stet has `no_alarm_is_missed` and `each_sum_halves_the_time_left`. To read a file without its proofs, run `stet doc FILE --code`.
 
 ### Where the proofs stop
-These are only tested, so the rules in NOTES.md aren't proved from end to end:
-- That a queue's first alarms really have its earliest deadline and its earliest cutoff, no more than `max_ticks` away, and that only setting or extending one can bring those closer.
+These are only tested, so the rules in NOTES.md aren't proved from end to end.
+
+Alarms and limits:
+- That each is put on the target that you named, and stays there until it ends. That includes a process's own when a thread moves in or out, and a moved thread's when an alarm of its old process is due.
+- That a target's alarms are in line by deadline, and that a process's ceiling really is one tick below its earliest cutoff.
+- That what's due fires when you check or set an alarm on a process, and when its last thread leaves its core.
+- That a thread's alarm fires on its exact tick, and that a run counts all its overruns.
+- That `cancel` removes just its own alarm.
+
+Stops:
+- That `set_limit` makes a limit, and `set_alarm` doesn't.
+- That a limit takes its target off its cores, and that nothing else does during a run.
+- That a target stays held until the last of its limits lets go, and no longer.
+- That a limit's id still finds it after it has fired, until it's canceled or its target exits.
+
+Firings:
+- A firing's `due` and `action`, and the order of firings.
+- That `take_firings` hands over every one, that an alarm other than a limit has only one waiting, and that `run_until_firing` ends at the first.
+
+Times and counts:
 - That a thread's own time, as `used`, `check`, `time_left` and `exit_thread` give it, counts each of its ticks.
-- That a move leaves the thread's alarms and their firings alone when one of its old process's is due.
-- A thread's own alarms. Their timer is proved to be set for the right tick, but not that a run stops there, or that it counts their overruns as it ends.
-- That `take_firings` hands over every firing, and that `cancel` removes just its own alarm.
-- That a call other than `extend` or `move_thread` is only refused when it can't be done, and that `wake` and `sleep` move the thread as asked.
-- That an alarm that's due fires when its process's last thread leaves its core.
-- That an id finds its limit from its first firing until it's canceled or its target exits, and that a target stays held until the last of its limits lets go, and no longer.
-- That a limit takes its target off its cores, that nothing else takes a thread off its core during a run, and what a run charges in all to a process that loses a core.
-- The order of firings, that an alarm other than a limit has only one waiting, and that `run_until_firing` ends at the first.
+- What a run charges in all to a process that loses a core, as when a limit stops it or one of its threads.
 - The counts in `sums` and `refills`, and the bound on all of an alarm's sums.
-- That ids aren't reused, and that a process's threads and alarms end with it, including a thread that has moved in, and not one that has moved out.
+
+Calls and ids:
+- That a call other than `extend` or `move_thread` is only refused when it can't be done, and that `wake` and `sleep` do as they're asked.
+- That a process's threads and alarms end with it, including a thread that has moved in, and not one that has moved out.
+- That ids aren't reused.
 
 | Test | What it checks |
 |-|-|
