@@ -311,6 +311,34 @@ test "no core runs if one of them is too full" {
   expect kernel.used(:process(job)) == 5
 }
 
+test "the room says when an idle kernel's counters will be full" {
+  var kernel = Kernel.new(cores: 256)
+  expect kernel.room() == 9_007_199_254_740_992
+  for _ in 0..104 { kernel.run(86_400_000_000_000) }
+  expect kernel.room() == 21_599_254_740_992
+  expect kernel.run(21_599_254_740_993) fails :counter_full
+  expect kernel.room() == 21_599_254_740_992
+  kernel.run(21_599_254_740_992)
+  expect kernel.room() == 0
+  kernel.run(0)
+  expect kernel.run(1) fails :counter_full
+}
+
+test "the room goes by the fullest core, and can bound a run until a firing" {
+  var kernel = Kernel.new(cores: 3)
+  first = 768_614_336_404_564_650
+  expect kernel.room() == first
+  kernel.run(10)
+  kernel.run_core(1, 5)
+  kernel.run_core(2, 3)
+  expect kernel.room() == first - 15
+
+  (job, _) = kernel.start_job(1)
+  kernel.set_alarm(:process(job), after: 100)
+  expect kernel.run_until_firing(kernel.room()) == 100
+  expect kernel.take_times() == [(100, 100, 0)] and kernel.room() == first - 115
+}
+
 test "a check stops a job whose limit is due, though the tolerance isn't up" {
   var kernel = Kernel.new(cores: 2, tolerance: 100)
   (job, _) = kernel.start_job(2)
