@@ -329,6 +329,7 @@ pub fn Kernel.run_core(edit self, core: Int, ticks: Ticks) fails Refusal {
 
 // Lets every core run. Within each tick, the cores take turns in the order of their numbers.
 pub fn Kernel.run(edit self, ticks: Ticks) fails Refusal {
+  claim succeeds == (ticks <= (old self).room())
   claim if succeeds and (old self).is_at_rest() {
     @books().has_run_all((old self).books(), ticks)
   } by {
@@ -342,6 +343,7 @@ pub fn Kernel.run(edit self, ticks: Ticks) fails Refusal {
 // Like `run`, but ends with the tick in which an alarm fires, so that the caller can respond to it.
 // Returns how many ticks each core ran, which is 0 if a firing is already waiting to be taken.
 pub fn Kernel.run_until_firing(edit self, ticks: Ticks) -> Int fails Refusal {
+  claim succeeds == (ticks <= (old self).room())
   claim if succeeds and (old self).is_at_rest() {
     @books().has_run_all((old self).books(), result)
       and (result == ticks or (0 <= result < ticks and @alarms.has_firings()))
