@@ -20,6 +20,7 @@
 8. However often I extend a limit, it never fires before all that I've granted is used, and its target
    never uses more than that plus the limit's tolerance.
 9. Moving a thread never changes its own time used, or the time left on its own alarms and limits.
+10. My run of all the cores is accepted exactly when it's no longer than `room` says.
 
 ## Other rules
 - A tolerance is in ticks of a process's own time, added over all its cores. An alarm or a limit that's
@@ -53,6 +54,6 @@
 - A process outlives its threads, until `exit_process`. Putting a sleeping thread to sleep does nothing.
 - Amounts, periods and extensions are from 1 to `max_ticks` (2^61), and runs and tolerances from 0. Others
   panic, so test a number from outside with `Amount.of` or `Ticks.of`.
-- Each core can count `max_ticks / cores` ticks, busy or idle, so that no total overflows. A run that
-  asks for more is refused with `counter_full`, even if a firing would have ended it sooner.
+- A run that's longer than the room is refused even if a firing would have ended it sooner. `run_core`
+  goes by its own core's count, so it can be accepted for longer than the room.
 - An id only means something to the kernel that made it. Another kernel's ids aren't detected.

@@ -1,7 +1,16 @@
 # cpualarm
 Alarms and limits on the processor time that a thread or a whole process uses, in a simulated kernel with any number of cores. Use it to warn or stop a job after some amount of computing, however long it spent waiting, and to give it more.
 
-You are the scheduler: you put threads on cores and let the cores run. Time is in ticks, of whatever length you like.
+You are the scheduler: you put threads on cores and let the cores run. Time is in ticks, and you choose how long a tick is.
+
+**That choice decides how long a kernel lasts.** Each core can count `max_ticks / cores` ticks, where `max_ticks` is 2^61. Idle time counts, and nothing resets it. A run that would go past that is refused as `counter_full`, and `room()` says how many ticks are left.
+
+| A kernel lasts | 1 core | 256 cores | 4,096 cores |
+|-|-:|-:|-:|
+| If a tick is a nanosecond | 73 years | 104 days | 6.5 days |
+| If a tick is a microsecond | 73,000 years | 285 years | 17 years |
+
+So make a tick at least `lifetime × cores / 2^61` long. For ten years on 4,096 cores that's 561 nanoseconds, so a microsecond will do.
 
 Add the package with `stet add PATH/TO/THIS/FOLDER local/cpualarm`, and then:
 
@@ -45,6 +54,7 @@ A target is `:thread(id)` or `:process(id)`. A call that can't be done fails wit
 | `exit_thread(thread)`, `exit_process(process)` | Ends it and its alarms, and returns its final time. |
 | `run(ticks)`, `run_core(core, ticks)` | Lets all the cores run, or just one. |
 | `run_until_firing(ticks)` | Like `run`, but ends at the first firing, and returns how long it ran. That's 0 if a firing is already waiting. |
+| `room()` | Returns the longest `run` or `run_until_firing` that would be accepted now. It changes nothing, takes no sum, and is as quick on any number of cores. |
 | `set_alarm(target, after, period, tolerance)` | Fires after that many more ticks, and repeats if there's a period. |
 | `set_limit(target, after, tolerance)` | Fires after that many more ticks, takes the target off its cores, and holds it. |
 | `extend(limit, amount)` | Adds to a limit's deadline, before or after it fires, and then checks the target. |
@@ -54,6 +64,8 @@ A target is `:thread(id)` or `:process(id)`. A call that can't be done fails wit
 | `check(target)` | Fires whatever is due now, and returns the exact time used. |
 | `used(target)` | Returns the exact time used, and changes nothing. |
 | `sums`, `refills` | How many sums the kernel has needed, and how many allowances it renewed without one. |
+
+`run_until_firing(kernel.room())` runs to the next firing, however far off that is. If none comes, it uses up all the room for good, so give it a shorter bound unless something that's running has an alarm or a limit.
 
 A thread's alarm fires on its exact tick. A process's alarm may fire up to its `tolerance` late, and while the process keeps running it usually takes nearly all of that. An alarm or a limit that's given no tolerance has the kernel's. That's 0 by default, which is exact and costs more sums.
 
@@ -153,6 +165,8 @@ Each rule below is proved only as far as its points go. For alarms, the single s
 - The thread is then in the new process, and no other thread has changed process. Every thread keeps its id, its time used, and its core or its sleep. `sums` doesn't change.
 - The thread keeps its alarms and limits, their time left and their waiting firings. This is proved unless an alarm of the old process is due.
 
+**A run of all the cores is accepted exactly when it's no longer than `room()`.**
+
 **A refused call changes nothing.**
 
 The claims on the public calls are in cpualarm.stet. proofs/books.stet defines their terms, and proofs/theorems.stet has `no_alarm_is_missed` and `each_sum_halves_the_time_left`. To read a file without its proofs, run `stet doc FILE --code`.
@@ -180,10 +194,11 @@ Firings:
 Times and counts:
 - That a thread's own time, as `used`, `check`, `time_left` and `exit_thread` give it, counts each of its ticks.
 - What a run charges in all to a process that loses a core, as when a limit stops it or one of its threads.
+- That `room()` is what the fullest core has left of `max_ticks / cores`.
 - The counts in `sums` and `refills`, and the bound on all of an alarm's sums.
 
 Calls and ids:
-- That a call other than `extend` or `move_thread` is only refused when it can't be done, and that `wake` and `sleep` do as they're asked.
+- That a call other than `run`, `run_until_firing`, `extend` or `move_thread` is only refused when it can't be done, and that `wake` and `sleep` do as they're asked.
 - That a process's threads and alarms end with it, including a thread that has moved in, and not one that has moved out.
 - That ids aren't reused.
 
@@ -192,6 +207,7 @@ Calls and ids:
 | tests/model.tests | The first five rules, the eighth and the ninth, after every step of random schedules on up to 300 cores, against a model that counts each tick. It also judges firings that wait, their order, and where `run_until_firing` ends. |
 | tests/sums.tests | The sixth, for one-shot and repeating alarms, their own tolerances, extensions, moves, processes that spread, and each way to run the cores. |
 | tests/long.tests | That threads' alarms report every period, however short, on runs too long to take a step for each. |
+| tests/room.tests | The tenth rule, and the room itself, against a count of each core's ticks as kernels wear out. |
 | tests/same.tests | That every answer is the same as that of tests/plain, a slower kernel that takes one interrupt at a time. Alarms' ids are only compared until a limit first lets go. |
 | src/alarms.tests | The queues, against a plain list. |
 | test/readme.sh, test/programs.sh, test/large.sh | The seventh rule. New programs outside the project add the package, and are built, released and run: the examples above, the demo and four more. One has a million limits, threads and extensions, and one makes three million moves. `stet test --scripts` runs these. |

@@ -357,6 +357,10 @@ pub fn Kernel.run_until_firing(edit self, ticks: Ticks) -> Int fails Refusal {
   @rounds.current - start
 }
 
+// Returns the longest run of all the cores that would be accepted now. Each core can only count
+// `max_ticks / cores` ticks in all, busy or idle, so this never grows.
+pub inline fn Kernel.room(self) -> Ticks { @rounds.capacity - @rounds.current - @most_solo }
+
 // Sets an alarm that fires once the target has used `after` more ticks. With a period, it then
 // repeats, and a late firing doesn't move the later deadlines. This also checks the target.
 //
@@ -526,7 +530,7 @@ pub fn Kernel.thread_on(self, core: Int) -> ThreadId? fails Refusal {
 
 // Returns the round in which a run of all the cores would end.
 inline fn Kernel.last_round(self, ticks: Ticks) -> Ticks fails Refusal {
-  if ticks > @rounds.capacity - @rounds.current - @most_solo { fail :counter_full }
+  if ticks > @room() { fail :counter_full }
   @rounds.current + ticks
 }
 
