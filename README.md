@@ -73,6 +73,41 @@ A limit that has fired *holds* its target until extensions put its deadline beyo
 
 An *overrun* is a period that got no firing of its own, because it ended within the tolerance, or while the alarm's last firing was still waiting to be taken. A limit has none, since each stop has its own firing.
 
+## Topping up a limit
+This leaves a limit with at least the time that you want:
+
+```stet
+import local/cpualarm { AlarmId, Amount, Kernel }
+
+fn top_up(edit kernel: Kernel, limit: AlarmId, wanted: Amount) {
+  if kernel.time_left(limit) is some(left) { kernel.extend(limit, wanted - left) }
+}
+
+fn main() {
+  var kernel = Kernel.new(cores: 1)
+  job = kernel.spawn_process()
+  worker = kernel.spawn_thread(job)
+  kernel.wake(worker, 0)
+  limit = kernel.set_limit(:process(job), after: 1000)
+
+  for ticks in [0, 500, 200, 1000] {
+    kernel.run(ticks)
+    for firing in kernel.take_firings() { Console.print("{firing.action} at {firing.used}") }
+    top_up(edit kernel, limit, 500)
+    if kernel.time_left(limit) is some(left) { Console.print("{left} left") }
+  }
+
+  kernel.wake(worker, 0)
+}
+```
+```text
+1000 left
+500 left
+500 left
+stop at 1200
+500 left
+```
+
 ## Handing a worker to the next job
 `move_thread` lends one thread to one job after another. The thread keeps its id, its own time, and its own alarms and limits, with any firings that are waiting. This worker's limit follows it:
 

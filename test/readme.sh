@@ -23,6 +23,14 @@ stop at 1000100, with 0 overruns
 END
 
 try_example 2 <<'END'
+1000 left
+500 left
+500 left
+stop at 1200
+500 left
+END
+
+try_example 3 <<'END'
 the jobs used 30 and 40
 the worker was stopped at 70
 END
