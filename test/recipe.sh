@@ -1,0 +1,10 @@
+#!/bin/sh
+# README.md's own `top_up` leaves the time wanted, or what the limit had if that's more, whatever
+# state the limit is in.
+. tests/user/helpers.sh
+
+readme_block stet 2 | sed '/^fn main/,$d' | cat - tests/user/top_ups.txt > "$work/recipe.stet"
+new_program recipe < "$work/recipe.stet"
+stet build
+echo '6144 top-ups' > expected
+expect_output tmp/main expected
