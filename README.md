@@ -69,18 +69,21 @@ A target is `:thread(id)` or `:process(id)`. A call that can't be done fails wit
 
 A thread's alarm fires on its exact tick. A process's alarm may fire up to its `tolerance` late, and while the process keeps running it usually takes nearly all of that. An alarm or a limit that's given no tolerance has the kernel's. That's 0 by default, which is exact and costs more sums.
 
-A limit that has fired *holds* its target until extensions put its deadline beyond the time used. Then it lets go, and will fire again under the same id. Ticks that were used past the old deadline are paid from the extension, so `extend(limit, more - left)` leaves `more` to go, where `left` is its time left. Once no limit holds a thread or its process, you can `wake` it. Nothing goes back on a core by itself.
+A limit that has fired *holds* its target until extensions put its deadline beyond the time used. Then it lets go, and will fire again under the same id. Ticks that were used past the old deadline are paid from the extension. Once no limit holds a thread or its process, you can `wake` it. Nothing goes back on a core by itself.
 
 An *overrun* is a period that got no firing of its own, because it ended within the tolerance, or while the alarm's last firing was still waiting to be taken. A limit has none, since each stop has its own firing.
 
 ## Topping up a limit
-This leaves a limit with at least the time that you want:
+An extension of 0 or less panics, so only extend a limit that has less than you want. `top_up` leaves at least the time wanted, whether the limit has less, as much or more, or holds its target. It does nothing to a limit that has ended.
 
 ```stet
-import local/cpualarm { AlarmId, Amount, Kernel }
+import local/cpualarm { AlarmId, Amount, Kernel, max_ticks }
 
 fn top_up(edit kernel: Kernel, limit: AlarmId, wanted: Amount) {
-  if kernel.time_left(limit) is some(left) { kernel.extend(limit, wanted - left) }
+  while kernel.time_left(limit) is some(left) and left < wanted {
+    // An overdue limit can need more than `max_ticks`, which takes a second extension.
+    kernel.extend(limit, min(wanted - left, max_ticks))
+  }
 }
 
 fn main() {
@@ -246,6 +249,7 @@ Calls and ids:
 | tests/same.tests | That every answer is the same as that of tests/plain, a slower kernel that takes one interrupt at a time. Alarms' ids are only compared until a limit first lets go. |
 | src/alarms.tests | The queues, against a plain list. |
 | test/readme.sh, test/programs.sh, test/large.sh | The seventh rule. New programs outside the project add the package, and are built, released and run: the examples above, the demo and four more. One has a million limits, threads and extensions, and one makes three million moves. `stet test --scripts` runs these. |
+| test/recipe.sh | `top_up`, as it's written above, on limits in every state and with the largest amounts. |
 | slow/claims.sh | That the package's claims can be proved in such a program, with no saved proofs, both by `stet prove deps` and by a release. |
 
 slow/claims.sh takes two to six minutes, so the gate doesn't run it. Run it by hand from the project's top after you change the code or its proofs, or run `stet prove --prune`. A proof that passes in the project can still fail in a user's release.
