@@ -1,10 +1,5 @@
 # Notes
 
-## Open questions
-- What should moving a running thread into a process that a limit holds do? It can't carry on there
-  without breaking rule 5, so the move is refused as `stopped`. The other way is to accept it and put the
-  thread to sleep, which a caller can do today with `sleep` and then the move.
-
 ## Rules that must always hold
 1. My alarm never fires before its amount has been used. Time spent waiting doesn't count.
 2. My alarm never fires later than its own tolerance, whatever else is set on its target, and however my

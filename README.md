@@ -139,7 +139,7 @@ the worker was stopped at 70
 
 To its old process, it's as if the thread had exited: that process keeps the ticks so far, and its own alarms and limits. Later ticks count in the new process, and the thread ends when that one exits. Moving a thread to the process that it's in does nothing.
 
-A running thread carries on, on the same core, and a sleeping one stays asleep. So moving a running thread to a process that a limit holds is refused as `stopped`. Put it to sleep first, or extend the limit.
+A running thread carries on, on the same core, and a sleeping one stays asleep. So moving a running thread to a process that a limit holds is refused as `stopped`, and changes nothing. **The thread then keeps running at its old process's cost, until you put it to sleep.** Once it's asleep, or the limit has let go, the move is accepted.
 
 A move takes no sum, and costs about as much as a sleep and a wake, however many threads and alarms there are.
 

@@ -718,6 +718,23 @@ test "a thread can leave a stopped process, and can only join one while it's asl
   expect kernel.times_of(p, q, worker) == (17, 5, 22)
 }
 
+test "after a refused move, a thread runs at its old process's cost until it's put to sleep" {
+  var kernel = Kernel.new(cores: 2)
+  (p, threads) = kernel.start_job(1)
+  (q, worker) = (kernel.spawn_process(), threads[0])
+  kernel.wake(kernel.spawn_thread(q), 1)
+  kernel.set_limit(:process(q), after: 10)
+  kernel.run(20)
+  expect kernel.move_thread(worker, q) fails :stopped
+  kernel.run(100)
+  expect kernel.times_of(p, q, worker) == (120, 10, 120)
+
+  kernel.sleep(worker)
+  kernel.move_thread(worker, q)
+  kernel.run(100)
+  expect kernel.times_of(p, q, worker) == (120, 10, 120)
+}
+
 test "a thread that its own limit holds is still held in its new process" {
   var (kernel, p, q, worker) = with_one_worker()
   limit = kernel.set_limit(:thread(worker), after: 10)
