@@ -16,3 +16,7 @@ try_within 2 tests/speed/wide_job.stet <<'END'
 each thread stopped at its limit, in order: true
 134225920000 ticks, 36179 sums, 686952896 refills
 END
+
+try_within 30 tests/speed/wide_jobs.stet <<'END'
+36 jobs
+END

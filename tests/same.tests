@@ -45,7 +45,30 @@ test "with times so long that the counters fill up" (seed: u32) {
   compare(Shape { cores, jobs: rng.between(1, 3), scale: max_ticks / cores / 8 }, rng, steps: 200)
 }
 
+test "with wide jobs whose threads are stopped one by one, among many sums" (seed: u32) {
+  var rng = random.new(seed)
+  (cores, scale) = (rng.between(40, 200), rng.between(50, 100 << rng.below(16)))
+  var pair = Pair.new(Shape { cores, jobs: rng.between(1, 2), scale }, rng)
+  for thread in copy pair.threads {
+    pair.add_limit(:thread(thread), after: pair.rng.between(1, scale), tolerance: none)
+  }
+
+  for process in copy pair.processes {
+    period = pair.rng.between(scale, 8 * scale)
+    tolerance = pair.rng.below(2) * pair.rng.below(period)
+    pair.add_alarm(:process(process), period, period, tolerance)
+  }
+
+  pair.run(pair.rng.between(scale / 4, scale))
+  pair.play(steps: 20)
+}
+
 fn compare(shape: Shape, take rng: Rng, steps: Int) {
+  var pair = Pair.new(shape, rng)
+  pair.play(steps)
+}
+
+fn Pair.new(shape: Shape, take rng: Rng) -> Pair {
   tolerance = any_tolerance(edit rng, shape.scale)
   var pair = Pair {
     fast: Kernel.new(shape.cores, tolerance),
@@ -59,15 +82,19 @@ fn compare(shape: Shape, take rng: Rng, steps: Int) {
 
   for _ in 0..shape.jobs { pair.processes.push(pair.spawn_process()) }
   pair.fill_idle_cores()
+  pair
+}
+
+fn Pair.play(edit self, steps: Int) {
   for _ in 0..steps {
-    if pair.moves and pair.rng.below(3) == 0 { pair.move_thread() }
-    pair.step()
-    expect (pair.fast.sums, pair.fast.refills) == (pair.plain.sums, pair.plain.refills)
-    if pair.rng.below(4) != 0 { pair.take_firings() }
+    if @moves and @rng.below(3) == 0 { @move_thread() }
+    @step()
+    expect (@fast.sums, @fast.refills) == (@plain.sums, @plain.refills)
+    if @rng.below(4) != 0 { @take_firings() }
   }
 
-  for process in copy pair.processes { pair.exit_process(process) }
-  pair.take_firings()
+  for process in copy @processes { @exit_process(process) }
+  @take_firings()
 }
 
 fn any_tolerance(edit rng: Rng, scale: Int) -> Int {
@@ -81,7 +108,7 @@ fn Pair.step(edit self) {
   target: Target = if @rng.below(2) == 0 { :thread(thread) } else { :process(@processes[job]) }
   ticks = if @rng.below(4) == 0 { @rng.below(4) } else { @rng.below(@shape.scale) }
   match @rng.below(if @extends { 115 } else { 100 }) {
-    0..=14 => expect refusal(() => @fast.run(ticks)) == refusal(() => @plain.run(ticks))
+    0..=14 => @run(ticks)
     15..=29 => expect answer(() => @fast.run_until_firing(ticks))
       == answer(() => @plain.run_until_firing(ticks))
     30..=39 => expect refusal(() => @fast.run_core(core, ticks))
@@ -108,6 +135,10 @@ fn Pair.step(edit self) {
   }
 
   expect answer(() => @fast.used(target)) == answer(() => @plain.used(twin_target(target)))
+}
+
+fn Pair.run(edit self, ticks: Ticks) {
+  expect refusal(() => @fast.run(ticks)) == refusal(() => @plain.run(ticks))
 }
 
 fn Pair.any_thread(edit self) -> ThreadId {
@@ -158,12 +189,8 @@ fn Pair.set_alarm(edit self, target: Target) {
     none
   }
 
-  var alarm: AlarmId? = none, other: plain.AlarmId? = none
   if @rng.below(5) == 0 {
-    after = @rng.between(1, 8 * longest)
-    alarm = @fast.set_limit(target, after, tolerance) catch _ { none }
-    other = @plain.set_limit(twin_target(target), after, tolerance) catch _ { none }
-    if alarm is some(id) { @limits.push(id) }
+    @add_limit(target, after: @rng.between(1, 8 * longest), tolerance)
   } else {
     // The plain kernel's time follows the number of periods, so a run only has a few dozen.
     after = @rng.between(1, longest)
@@ -173,10 +200,27 @@ fn Pair.set_alarm(edit self, target: Target) {
       1 + longest / @rng.between(1, 1 << @rng.below(6))
     }
 
-    alarm = @fast.set_alarm(target, after, period, tolerance) catch _ { none }
-    other = @plain.set_alarm(twin_target(target), after, period, tolerance) catch _ { none }
+    @add_alarm(target, after, period, tolerance)
+  }
+}
+
+fn Pair.add_limit(edit self, target: Target, after: Int, tolerance: Ticks?) {
+  limit: AlarmId? = @fast.set_limit(target, after, tolerance) catch _ { none }
+  other: plain.AlarmId? = @plain.set_limit(twin_target(target), after, tolerance) catch _ { none }
+  if limit is some(id) { @limits.push(id) }
+  @add_twins(limit, other)
+}
+
+fn Pair.add_alarm(edit self, target: Target, after: Int, period: Int?, tolerance: Ticks?) {
+  alarm: AlarmId? = @fast.set_alarm(target, after, period, tolerance) catch _ { none }
+  other: plain.AlarmId? = @plain.set_alarm(twin_target(target), after, period, tolerance) catch _ {
+    none
   }
 
+  @add_twins(alarm, other)
+}
+
+fn Pair.add_twins(edit self, alarm: AlarmId?, other: plain.AlarmId?) {
   expect (alarm is none) == (other is none) and (@has_let_go or alarm?.number() == other?.number())
   if alarm is some(id) and other is some(same) {
     @alarms.push(id)
