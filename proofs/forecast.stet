@@ -4,6 +4,7 @@
 // those parts add up to the reserve, and the next sum comes as the first core goes past its part.
 
 import ../src/account { Account }
+import ../src/roster { is_ascending }
 import ../src/rounds { Rounds, Turn }
 import ../src/timers { Timers }
 
@@ -78,6 +79,21 @@ pub spec fn Forecast.last_to_draw(self) -> Int {
   opaque
 
   @turn_at(last_place(@account)).core
+}
+
+pub spec fn Forecast.last_draw(self) -> Int {
+  opaque
+
+  last_draw_of(@account, @rounds, @turn_at(last_place(@account)))
+}
+
+pub spec fn Forecast.predicts(self, next_sum: Int, last_to_draw: Int, last_draw: Int) -> Bool {
+  if @is_steady() {
+    @has_true_cycle()
+      and next_sum == @next_sum()
+      and last_to_draw == @last_to_draw()
+      and last_draw == @last_draw()
+  }
 }
 
 // How much of the reserve a core's refills draw before the next sum.
@@ -156,6 +172,13 @@ pub spec fn first_end(account: Account, rounds: Rounds, last: Turn, next: Turn) 
   )
 }
 
+// The instant at which the core at the last place draws what's left.
+pub spec fn last_draw_of(account: Account, rounds: Rounds, last: Turn) -> Int {
+  opaque
+
+  rounds.instant_of(last.round + part_at(account, last_place(account) + 1), last.core)
+}
+
 // The forecast after a split, given the cores in order, and how many have ticked in this round.
 pub spec fn Forecast.restarted(
   self,
@@ -207,7 +230,9 @@ pub proof fn rotating_gives_the_cycle(
   cores: [Int],
   ticked: Int,
 ) {
-  require 0 <= ticked <= cores.size and cores.is_sorted() and is_permutation(cores, before.members)
+  require 0 <= ticked <= cores.size
+    and is_ascending(cores)
+    and is_permutation(cores, before.members)
   require every at, core in cores { (at < ticked) == (core <= rounds.turn(rounds.now).core) }
   claim before.restarted(account, rounds, cores, ticked).has_true_cycle()
 

@@ -342,6 +342,11 @@ fn Kernel.stop_thread(edit self, slot: Slot, core: Size) {
   if @threads.at(slot).state is :running {
     if @cores[core].gang is some(gang) {
       proof if is_ready { a_gang_has_its_owners_cores(self, gang) }
+      if @gangs[gang].can_spare_a_core(@rounds.now) {
+        @leave_gang(gang, slot, core)
+        return
+      }
+
       @disband(gang)
     }
 
