@@ -387,6 +387,30 @@ test "a loose alarm stays cheap until an exact limit is near" {
   expect kernel.sums < 5000
 }
 
+test "a loose alarm gathers overruns at a tight one's sums, up to a stop" {
+  var kernel = Kernel.new(cores: 1)
+  (job, threads) = kernel.start_job(1)
+  target = Target.process(job)
+  tight = kernel.set_alarm(target, after: 100, period: 100)
+  loose = kernel.set_alarm(target, after: 100, period: 100, tolerance: 1_000_000_000)
+  limit = kernel.set_limit(target, after: 1050)
+  kernel.run(2000)
+  expect kernel.take_firings() == [
+    Firing { alarm: tight, target, action: :notify, due: 100, used: 100, overruns: 9 },
+    Firing { alarm: loose, target, action: :notify, due: 100, used: 100, overruns: 9 },
+    Firing { alarm: limit, target, action: :stop, due: 1050, used: 1050, overruns: 0 },
+  ]
+
+  expect kernel.time_left(loose) == 50
+  kernel.extend(limit, 1000)
+  kernel.wake(threads[0], 0)
+  kernel.run(100)
+  expect kernel.take_firings() == [
+    Firing { alarm: tight, target, action: :notify, due: 1100, used: 1100, overruns: 0 },
+    Firing { alarm: loose, target, action: :notify, due: 1100, used: 1100, overruns: 0 },
+  ]
+}
+
 test "an alarm that's looser than the kernel still fires as the last thread leaves" {
   var kernel = Kernel.new(cores: 1)
   (job, threads) = kernel.start_job(1)

@@ -20,3 +20,10 @@ END
 try_within 30 tests/speed/wide_jobs.stet <<'END'
 36 jobs
 END
+
+try_within 1 tests/speed/loose_alarms.stet <<'END'
+1001 firings, as expected: true
+201001 sums, 600000 refills
+1001 firings, as expected: true
+201001 sums, 600000 refills
+END
