@@ -27,3 +27,7 @@ try_within 1 tests/speed/loose_alarms.stet <<'END'
 1001 firings, as expected: true
 201001 sums, 600000 refills
 END
+
+try_within 20 tests/speed/mixed_alarms.stet <<'END'
+18 jobs
+END

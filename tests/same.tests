@@ -63,6 +63,28 @@ test "with wide jobs whose threads are stopped one by one, among many sums" (see
   pair.play(steps: 20)
 }
 
+test "with loose alarms that gather overruns beside tight ones, until their threads are stopped" (
+  seed: u32,
+) {
+  var rng = random.new(seed)
+  (cores, scale) = (rng.between(1, 5), rng.between(20, 300))
+  var pair = Pair.new(Shape { cores, jobs: rng.between(1, 2), scale }, rng)
+  for thread in copy pair.threads {
+    pair.add_limit(:thread(thread), after: pair.rng.between(1, 3 * scale), tolerance: none)
+  }
+
+  for process in copy pair.processes {
+    for _ in 0..pair.rng.between(2, 10) {
+      period = pair.rng.between(1, 30)
+      tolerance = pair.rng.below(1 << pair.rng.below(12))
+      pair.add_alarm(:process(process), pair.rng.between(1, 30), period, tolerance)
+    }
+  }
+
+  pair.run(scale)
+  pair.play(steps: 60)
+}
+
 fn compare(shape: Shape, take rng: Rng, steps: Int) {
   var pair = Pair.new(shape, rng)
   pair.play(steps)
