@@ -156,7 +156,8 @@ pub type Kernel {
   processes: Slab<Process> = Slab<Process>.new(Process {}),
   threads: Slab<Thread> = Slab<Thread>.new(Thread { process: no_slot }),
   alarms: Alarms = Alarms.new(),
-  lookahead: Round = 1,  // About twice the time that `run_until_firing` has lately had to run.
+  lookahead: Round = 1,     // About twice the time that `run_until_firing` has lately had to run.
+  is_in_run: Bool = false,  // Alarms can be paused, since `resume_alarms` will follow.
 
   // These only matter during a run, and are kept to save allocating them.
   due: List<Size> = [],

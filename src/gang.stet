@@ -133,7 +133,7 @@ pub fn Gang.spent(edit self, rounds: Rounds) -> Int {
 }
 
 // Predicts the next sum after a split.
-pub fn Gang.restart(edit self, account: Account, rounds: Rounds) {
+pub inline fn Gang.restart(edit self, account: Account, rounds: Rounds) {
   claim identical(@roster, old @roster)
   claim @forecast.is_made_from(old @forecast.members, old @since, account, rounds)
     and @last_sum == rounds.now
@@ -209,7 +209,7 @@ inline fn predict_split(
 }
 
 // Returns how many of the cores have had their tick in this round.
-fn count_ticked(roster: Roster, rounds: Rounds) -> Int {
+inline fn count_ticked(roster: Roster, rounds: Rounds) -> Int {
   claim if is_ascending(roster.cores) {
     every at, core in roster.cores { (at < result) == (core <= rounds.turn(rounds.now).core) }
   }

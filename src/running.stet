@@ -9,6 +9,7 @@ fn Kernel.run_alone(edit self, core: Size, ticks: Ticks) {
   spec before = (old self).books()
   claim if is_ready { @is_at_rest() and @books().has_run_core(before, core, ticks) }
 
+  @is_in_run = true
   var left = ticks
   while left > 0 and @cores[core].thread != no_slot {
     invariant if is_ready {
@@ -115,6 +116,7 @@ fn Kernel.run_through_interrupts(edit self, last_round: Ticks, ends_at_firing: B
   spec is_ready = (old self).can_run_to(last_round)
   claim if is_ready { @has_run_to(old self, last_round, ends_at_firing) }
 
+  @is_in_run = true
   @plan_run(last_round)
   while @take_interrupt() {
     spec end = @rounds.turn(@agenda.end).round
@@ -349,6 +351,10 @@ fn Kernel.stop_thread(edit self, slot: Slot, core: Size) {
 
       @disband(gang)
     }
+
+    // A process is checked as its last thread leaves, if any of its alarms is due.
+    process = @cores[core].process
+    if @processes.at(process).account.running == 1 { @resume_process_alarms(process) }
 
     spec alone = @books()
     prove if is_ready {

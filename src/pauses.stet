@@ -1,0 +1,112 @@
+// How a process's loose alarms sit out the sums that its tighter ones take during a run.
+//
+// While an alarm's firing waits, a sum can only add to its overruns and put off its cutoff. So at
+// an overrun it's paused: it leaves the heap by deadline, and sums no longer find it due. It stays
+// in the heap by cutoff, where it can only be too early, and it catches up if it comes first there.
+// So the process plans for the same cutoffs as if nothing were paused.
+
+part of alarms
+
+// The paused alarms of one process, as a list in their links by deadline, and the total that its
+// latest check found.
+type Pause { first: Slot = no_slot, checked: Ticks = 0 }
+
+// Does what `fire_due` does, for a process whose tolerances differ. `unpause_all` has to follow.
+pub fn Alarms.fire_or_pause(
+  edit self,
+  edit queue: Queue,
+  process: Slot,
+  target: Target,
+  used: Ticks,
+) -> Bool {
+  claim not @has_due(queue, used) and @has_only_reported(old self, target, used)
+  claim queue.is_held() == (result or (old queue).is_held())
+
+  var has_hit_limit = false
+  while @has_due(queue, used) {
+    invariant @has_only_reported(old self, target, used)
+
+    if queue.root != queue.tightest and @can_only_overrun(queue.root) {
+      @fire(queue.root, target, used)
+      @pause(edit queue, queue.root)
+    } else if @fire_first(edit queue, target, used) {
+      has_hit_limit = true
+    }
+  }
+
+  while @armed.at(queue.tightest).is_paused {
+    invariant not @has_due(queue, used) and @has_only_reported(old self, target, used)
+
+    @unpause(edit queue, queue.tightest, target, used)
+  }
+
+  if edit @pauses.get(process) is some(pause) { pause.checked = used }
+  has_hit_limit
+}
+
+// Returns a process that `unpause_all` has to be given, or none if there are no more.
+pub inline fn Alarms.any_pausing_process(self) -> Slot? {
+  if @pauses.is_empty() { none } else { @pauses.key_at(0) }
+}
+
+// Brings a process's paused alarms up to its latest check, and puts them back in its queue.
+pub fn Alarms.unpause_all(edit self, edit queue: Queue, process: Slot, target: Target) {
+  claim @has_only_reported(old self, target, (old @pauses).get(process)?.checked else 0)
+
+  used = @pauses.get(process)?.checked else return
+  while @pauses[process].first != no_slot {
+    invariant @has_only_reported(old self, target, used)
+
+    @unpause(edit queue, @pauses[process].first, target, used)
+  }
+
+  @pauses.swap_remove(process)
+}
+
+// Says whether an alarm repeats, and has a firing that's waiting.
+inline fn Alarms.can_only_overrun(self, slot: Slot) -> Bool {
+  alarm = @armed.at(slot)
+  alarm.schedule.period != 0 and @pending.get(alarm.last_firing -% @taken)?.alarm == alarm.id
+}
+
+// Pauses an alarm that has just fired.
+fn Alarms.pause(edit self, edit queue: Queue, slot: Slot) {
+  claim every used: Int { @owes_as_much_as(old self, used) }
+
+  queue.root = @detach(:deadline, queue.root, slot)
+  @move_cutoff(edit queue, slot)
+  @armed.at(slot).is_paused = true
+  next = replace(edit @pauses.get_or_insert(@armed.at(slot).owner, Pause {}).first, slot)
+  @links(:deadline, slot).next = next
+  @links(:deadline, next).previous = slot
+}
+
+fn Alarms.unpause(edit self, edit queue: Queue, slot: Slot, target: Target, used: Ticks) {
+  claim not @armed.at(slot).schedule.is_due(used) and @has_only_reported(old self, target, used)
+  claim if not (old self).has_due(old queue, used) { not @has_due(queue, used) }
+
+  links = @armed.at(slot).by_deadline
+  edit pause = @pauses[@armed.at(slot).owner]
+  if slot == pause.first {
+    pause.first = links.next
+  } else {
+    @links(:deadline, links.previous).next = links.next
+  }
+
+  @links(:deadline, links.next).previous = links.previous
+  @armed.at(slot).is_paused = false
+  if @armed.at(slot).schedule.is_due(used) {
+    @fire(slot, target, used)
+    @move_cutoff(edit queue, slot)
+  }
+
+  queue.root = @attach(:deadline, queue.root, slot)
+}
+
+inline fn Alarms.move_cutoff(edit self, edit queue: Queue, slot: Slot) {
+  claim @has_only_relinked(old self)
+  claim every used: Int { @owes_as_much_as(old self, used) }
+
+  rest = @detach(:cutoff, queue.tightest, slot)
+  queue.tightest = @attach(:cutoff, rest, slot)
+}
