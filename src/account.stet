@@ -55,10 +55,7 @@ pub inline fn Account.join(edit self) -> Grant {
 
 // Takes the process off a core, and banks its ticks there.
 pub inline fn Account.leave(edit self, spent: Int, unused: Int) {
-  claim @banked == old @banked + spent
-    and @running == old @running - 1
-    and @has_same_split(old self)
-  claim if @has_ceiling() { @reserve == old @reserve + unused }
+  claim @has_left(old self, spent, unused)
 
   @running -= 1
   @banked += spent
@@ -180,6 +177,13 @@ pub spec fn Account.is_halved_at(self, total: Int) -> Bool {
   if @has_ceiling() {
     2 * left * @width <= budget * @running and (@running > @width or 2 * left <= budget)
   }
+}
+
+pub spec fn Account.has_left(self, before: Account, spent: Int, unused: Int) -> Bool {
+  @banked == before.banked + spent
+    and @running == before.running - 1
+    and @has_same_split(before)
+    and @reserve == before.reserve + if @has_ceiling() { unused } else { 0 }
 }
 
 pub spec fn Account.has_same_split(self, other: Account) -> Bool {

@@ -339,6 +339,9 @@ fn Alarms.meld(edit self, order: Order, one: Slot, other: Slot) -> Slot {
 
 // Adds an alarm to a heap that may be empty, and returns the root.
 inline fn Alarms.attach(edit self, order: Order, root: Slot, slot: Slot) -> Slot {
+  claim @has_only_relinked(old self) and (result == root or result == slot)
+  claim every used: Int { @owes_as_much_as(old self, used) }
+
   if root == no_slot { slot } else { @meld(order, root, slot) }
 }
 

@@ -85,6 +85,18 @@ fn Alarms.unpause(edit self, edit queue: Queue, slot: Slot, target: Target, used
   claim not @armed.at(slot).schedule.is_due(used) and @has_only_reported(old self, target, used)
   claim if not (old self).has_due(old queue, used) { not @has_due(queue, used) }
 
+  @unlink_paused(slot)
+  if @armed.at(slot).schedule.is_due(used) {
+    @fire(slot, target, used)
+    @move_cutoff(edit queue, slot)
+  }
+
+  queue.root = @attach(:deadline, queue.root, slot)
+}
+
+inline fn Alarms.unlink_paused(edit self, slot: Slot) {
+  claim every used: Int { @owes_as_much_as(old self, used) }
+
   links = @armed.at(slot).by_deadline
   edit pause = @pauses[@armed.at(slot).owner]
   if slot == pause.first {
@@ -95,12 +107,6 @@ fn Alarms.unpause(edit self, edit queue: Queue, slot: Slot, target: Target, used
 
   @links(:deadline, links.next).previous = links.previous
   @armed.at(slot).is_paused = false
-  if @armed.at(slot).schedule.is_due(used) {
-    @fire(slot, target, used)
-    @move_cutoff(edit queue, slot)
-  }
-
-  queue.root = @attach(:deadline, queue.root, slot)
 }
 
 inline fn Alarms.move_cutoff(edit self, edit queue: Queue, slot: Slot) {

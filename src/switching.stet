@@ -118,7 +118,7 @@ inline fn Kernel.vacate(edit self, slot: Slot, round: Ticks) {
   claim if before.can_vacate(slot, round) {
     @keeps(before)
       and @books().is_as_prompt_as(earlier)
-      and @books().has_left(earlier, at, runner.process)
+      and @books().has_left(earlier, at, runner.process, none)
   } by {
     books.a_busy_core_is_in_its_ring(earlier, at, runner.process)
     books.leaving_keeps_the_books(earlier, @books(), at, runner.process)
@@ -126,6 +126,11 @@ inline fn Kernel.vacate(edit self, slot: Slot, round: Ticks) {
 
   claim if before.can_vacate(slot, before.rounds.current) and round == before.rounds.current {
     @has_only_put_to_sleep(before, slot)
+  }
+
+  // This is for a core that's leaving its gang, when the books aren't sound until it's done.
+  claim if before.cores[at].next != at and before.cores[at].process == runner.process {
+    @has_vacated(before, slot, at, round)
   }
 
   // The thread gains just the ticks that its process banks.
