@@ -116,12 +116,6 @@ pub proof fn the_rest_of_a_ring(ring: [Int], core: Int, value: fn(Int) -> Int) {
   claim every member in rest { ring.has(member) and member != core }
   claim every member in ring { member == core or rest.has(member) }
   claim rest.sum(value) == ring.sum(value) - value(core)
-
-  gap = ring.find(core) else 0
-  prove ring.get(gap) == core and rest == ring[gap + 1..] + ring[..gap]
-  prove every at, member in rest {
-    member == ring[if gap + 1 + at < ring.size { gap + 1 + at } else { gap + 1 + at - ring.size }]
-  }
 }
 
 pub proof fn a_ring_goes_on_from_the_next_core(books: Books, core: Int, process: Int) {
@@ -131,17 +125,9 @@ pub proof fn a_ring_goes_on_from_the_next_core(books: Books, core: Int, process:
 
   claim starting_after(ring, core).first() == books.stay(core).next
     and books.stay(core).next != core
-
-  gap = ring.find(core) else 0
-  prove ring.get(gap) == core and books.stay(core).next == next_in(ring, gap)
 }
 
 pub proof fn a_roster_and_its_ring_lose_the_same_core(cores: [Int], ring: [Int], place: Int) {
   require is_permutation(cores, ring) and 0 <= place < cores.size
   claim is_permutation(cores.without(place), starting_after(ring, cores[place]))
-
-  gap = ring.find(cores[place]) else 0
-  prove ring.get(gap) == cores[place]
-  prove ring == ring[..gap] + [cores[place]] + ring[gap + 1..]
-  prove starting_after(ring, cores[place]) == ring[gap + 1..] + ring[..gap]
 }

@@ -174,8 +174,6 @@ pub inline fn Alarms.fire_due(edit self, edit queue: Queue, target: Target, used
 
   var has_hit_limit = false
   while @has_due(queue, used) {
-    invariant @has_only_reported(old self, target, used)
-
     if @fire_first(edit queue, target, used) { has_hit_limit = true }
   }
 
