@@ -162,7 +162,19 @@ bench/main.stet times simpler and more unusual loads. These have an alarm every 
 
 A run's cost follows its sums and firings, and not its ticks. A thread's overruns cost nothing, but a process's repeating alarm takes sums in each period (or each tolerance, if that's longer), even while its firing waits. So a tiny period on a process, with little or no tolerance, makes a long run slow. Give that alarm a looser one.
 
-Most refills aren't simulated one by one, though `refills` counts them all. src/timers.stet explains how for a process on one core, and src/gang.stet for one on several.
+That works beside a tight alarm too. Within a run, a loose alarm whose firing is waiting costs nothing at the tight one's sums: a thousand of them, through 100,000 periods, take 0.01 s. Each separate call that takes a sum still costs a step for every alarm that's due.
+
+**Width isn't free.** Each call that takes a sum goes through the process's cores, so a wide job is cheap in long runs, and costly in short ones.
+- In one long run, limits stop a job's 16,384 threads one by one, among 36,000 sums, in 0.03 s.
+- bench/extending.stet runs until each firing, extends that thread's limit by up to a million, and wakes it. The job has an alarm every ten million ticks. A tolerance only helps once it's several periods long, since that's what makes sums rarer. 200,000 firings take:
+
+| The job's alarm | 1,024 cores | 4,096 cores |
+|-|-:|-:|
+| Exact, or with a tolerance of a million | 2 to 3 s | 6 to 11 s |
+| With a tolerance of 100 million | 0.1 s | 0.4 s |
+| None | 0.1 s | 0.1 s |
+
+Most refills aren't simulated one by one, though `refills` counts them all. src/timers.stet explains how for a process on one core, and src/gang.stet for one on several. src/pauses.stet does the same for loose alarms' overruns.
 
 ## What's proved, and what's tested
 The proofs are of the code that the package runs, on any number of cores and after any series of calls. They cover the calls that return, so they don't rule out a panic, an endless loop or a slow call.
@@ -217,6 +229,7 @@ Alarms and limits:
 - That a target's alarms are in line by deadline, and that a process's ceiling really is one tick below its earliest cutoff.
 - That what's due fires when you check or set an alarm on a process, and when its last thread leaves its core.
 - That a thread's alarm fires on its exact tick, and that a run counts all its overruns.
+- That a process's alarm that a run has paused catches up in time, with the total of the process's last check.
 - That `cancel` removes just its own alarm.
 
 Stops:
@@ -247,9 +260,10 @@ Calls and ids:
 | tests/long.tests | That threads' alarms report every period, however short, on runs too long to take a step for each. |
 | tests/room.tests | The tenth rule, and the room itself, against a count of each core's ticks as kernels wear out. |
 | tests/same.tests | That every answer is the same as that of tests/plain, a slower kernel that takes one interrupt at a time. Alarms' ids are only compared until a limit first lets go. |
-| src/alarms.tests | The queues, against a plain list. |
+| src/alarms.tests, src/roster.tests | The queues, and a gang's cores, against plain lists. |
 | test/readme.sh, test/programs.sh, test/large.sh | The seventh rule. New programs outside the project add the package, and are built, released and run: the examples above, the demo and four more. One has a million limits, threads and extensions, and one makes three million moves. `stet test --scripts` runs these. |
 | test/recipe.sh | `top_up`, as it's written above, on limits in every state and with the largest amounts. |
+| test/speed.sh | That long runs stay quick: those of wide jobs whose threads are stopped one by one, on up to 200,000 cores, and those with up to 10,000 loose alarms beside tight ones. |
 | slow/claims.sh | That the package's claims can be proved in such a program, with no saved proofs, both by `stet prove deps` and by a release. |
 
 slow/claims.sh takes two to six minutes, so the gate doesn't run it. Run it by hand from the project's top after you change the code or its proofs, or run `stet prove --prune`. A proof that passes in the project can still fail in a user's release.
