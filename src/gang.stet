@@ -4,8 +4,8 @@
 // So the reserve says how many full refills there will be. The next core to run out gets what's
 // left, and the sum comes when either that core runs out again, or the one after it does.
 //
-// A full refill doesn't move its core in the cycle. So until the last of them is past, a core can
-// pay for its own and leave, and the others are as they'd be if the last split had left it out.
+// A full refill doesn't move its core in the cycle. So until that last draw, a core can pay for
+// its refills and leave, and the others are as they'd be if the last split had left it out.
 
 import sorted/numbers
 import ./account { Account }
@@ -15,7 +15,8 @@ import ./roster { Roster, is_ascending }
 import ./rounds { Instant, Rounds, Turn }
 import ./timers { Timers }
 
-// Disbanding a gang costs about as much as letting one in this many of its cores leave.
+// If more than one core in this many leaves between two sums, the gang is disbanded instead. Those
+// that have left pay for that, and the rest can then leave more cheaply.
 const cores_per_leaver = 32
 
 pub type Gang {

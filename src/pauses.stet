@@ -24,6 +24,7 @@ pub fn Alarms.fire_or_pause(
 
   var has_hit_limit = false
   while @has_due(queue, used) {
+    // The alarm that this sum was for would most likely have to be unpaused at once.
     if queue.root != queue.tightest and @can_only_overrun(queue.root) {
       @fire(queue.root, target, used)
       @pause(edit queue, queue.root)
