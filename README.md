@@ -58,8 +58,8 @@ A target is `:thread(id)` or `:process(id)`. A call that can't be done fails wit
 | `set_alarm(target, after, period, tolerance)` | Fires after that many more ticks, and repeats if there's a period. |
 | `set_limit(target, after, tolerance)` | Fires after that many more ticks, takes the target off its cores, and holds it. |
 | `extend(limit, amount)` | Adds to a limit's deadline, before or after it fires, and then checks the target. |
-| `time_left(alarm)` | Returns the next deadline minus the exact time used, or none if the alarm has ended. It changes nothing. |
-| `cancel(alarm)` | Cancels an alarm or a limit, unless that limit holds its target. |
+| `time_left(alarm)` | Returns the next deadline minus the exact time used, and changes nothing. It's none for a one-shot alarm that has fired, for anything canceled, and once the target has exited. |
+| `cancel(alarm)` | Cancels an alarm or a limit, and returns true. It returns false, and changes nothing, if that has already ended or is a limit that holds its target. |
 | `take_firings()` | Returns the firings since the last call, oldest first. |
 | `check(target)` | Fires whatever is due now, and returns the exact time used. |
 | `used(target)` | Returns the exact time used, and changes nothing. |
@@ -67,7 +67,7 @@ A target is `:thread(id)` or `:process(id)`. A call that can't be done fails wit
 
 `run_until_firing(kernel.room())` runs to the next firing, however far off that is. If none comes, it uses up all the room for good, so give it a shorter bound unless something that's running has an alarm or a limit.
 
-A thread's alarm fires on its exact tick. A process's alarm may fire up to its `tolerance` late, and while the process keeps running it usually takes nearly all of that. An alarm or a limit that's given no tolerance has the kernel's. That's 0 by default, which is exact and costs more sums.
+A thread's alarm fires on its exact tick, whatever tolerance it's given. A process's alarm may fire up to its `tolerance` late, in ticks of the process's own time, added over all its cores. While the process keeps running it usually takes nearly all of that. An alarm or a limit that's given no tolerance has the kernel's. That's 0 by default, which is exact and costs more sums.
 
 A limit that has fired *holds* its target until extensions put its deadline beyond the time used. Then it lets go, and will fire again under the same id. Ticks that were used past the old deadline are paid from the extension. Once no limit holds a thread or its process, you can `wake` it. Nothing goes back on a core by itself.
 
@@ -255,13 +255,13 @@ Calls and ids:
 
 | Test | What it checks |
 |-|-|
-| tests/model.tests | The first five rules, the eighth and the ninth, after every step of random schedules on up to 300 cores, against a model that counts each tick. It also judges firings that wait, their order, and where `run_until_firing` ends. |
-| tests/sums.tests | The sixth, for one-shot and repeating alarms, their own tolerances, extensions, moves, processes that spread, and each way to run the cores. |
+| tests/model.tests | That no alarm or limit is early or late, that totals are exact, that every period is reported, that a stopped target uses nothing, and that a move keeps a thread's own time. It checks those after every step of random schedules on up to 300 cores, against a model that counts each tick. It also judges firings that wait, their order, and where `run_until_firing` ends. |
+| tests/sums.tests | That sums stay within their bound, for one-shot and repeating alarms, their own tolerances, extensions, moves, processes that spread, and each way to run the cores. |
 | tests/long.tests | That threads' alarms report every period, however short, on runs too long to take a step for each. |
-| tests/room.tests | The tenth rule, and the room itself, against a count of each core's ticks as kernels wear out. |
+| tests/room.tests | That a run is accepted exactly when it fits in the room, and that the room itself is right, against a count of each core's ticks as kernels wear out. |
 | tests/same.tests | That every answer is the same as that of tests/plain, a slower kernel that takes one interrupt at a time. Alarms' ids are only compared until a limit first lets go. |
 | src/alarms.tests, src/roster.tests | The queues, and a gang's cores, against plain lists. |
-| test/readme.sh, test/programs.sh, test/large.sh | The seventh rule. New programs outside the project add the package, and are built, released and run: the examples above, the demo and four more. One has a million limits, threads and extensions, and one makes three million moves. `stet test --scripts` runs these. |
+| test/readme.sh, test/programs.sh, test/large.sh | That you can use the package as this page says, with no changes and no grants. New programs outside the project add the package, and are built, released and run: the examples above, the demo and four more. One has a million limits, threads and extensions, and one makes three million moves. `stet test --scripts` runs these. |
 | test/recipe.sh | `top_up`, as it's written above, on limits in every state and with the largest amounts. |
 | test/speed.sh | That long runs stay quick: those of wide jobs whose threads are stopped one by one, on up to 200,000 cores, and those with up to 10,000 loose alarms beside tight ones. |
 | slow/claims.sh | That the package's claims can be proved in such a program, with no saved proofs, both by `stet prove deps` and by a release. |
