@@ -1,3 +1,7 @@
+// Worked cases of each call, by topic. The tests in tests/ draw random schedules instead.
+
+// ---- Helpers ----
+
 // Starts a process with a thread on each of the first few cores.
 fn Kernel.start_job(edit self, width: Size) -> (ProcessId, List<ThreadId>) {
   job = @spawn_process()
@@ -9,6 +13,33 @@ fn Kernel.start_job(edit self, width: Size) -> (ProcessId, List<ThreadId>) {
 
   (job, threads)
 }
+
+// Makes a kernel of one core, with two processes. The first has a thread, which is awake.
+fn with_one_worker(tolerance: Ticks = 0) -> (Kernel, ProcessId, ProcessId, ThreadId) {
+  var kernel = Kernel.new(cores: 1, tolerance)
+  (p, threads) = kernel.start_job(1)
+  q = kernel.spawn_process()
+  (kernel, p, q, threads[0])
+}
+
+// Takes the firings, and returns each one's deadline, time and overruns.
+fn Kernel.take_times(edit self) -> List<(Int, Int, Int)> {
+  @take_firings().map(firing => (firing.due, firing.used, firing.overruns))
+}
+
+// Takes firings that all have to be stops, and returns each one's limit, deadline and time.
+fn Kernel.take_stops(edit self) -> List<(AlarmId, Int, Int)> {
+  firings = @take_firings()
+  expect firings.all(firing => firing.action is :stop and firing.overruns == 0)
+  firings.map(firing => (firing.alarm, firing.due, firing.used))
+}
+
+// Returns the time used by each of two processes, and by a thread.
+fn Kernel.times_of(self, p: ProcessId, q: ProcessId, thread: ThreadId) -> (Int, Int, Int) {
+  (@used(:process(p)), @used(:process(q)), @used(:thread(thread)))
+}
+
+// ---- Threads, processes and their times ----
 
 test "a thread is charged on each core that it runs on, and not while it sleeps" {
   var kernel = Kernel.new(cores: 2)
@@ -58,6 +89,18 @@ test "a core runs one thread, and a thread runs on one core" {
   expect kernel.run_core(each(-1, 2), 1) fails :no_such_core
 }
 
+// ---- Runs and the room ----
+
+test "a run can end at the first firing" {
+  var kernel = Kernel.new(cores: 4)
+  (job, _) = kernel.start_job(4)
+  kernel.set_alarm(:process(job), after: 102)
+  expect kernel.run_until_firing(1000) == 26
+  expect kernel.run_until_firing(1000) == 0
+  expect kernel.take_times() == [(102, 102, 0)]
+  expect kernel.run_until_firing(1000) == 1000
+}
+
 test "a core refuses to run past what it can count" {
   var kernel = Kernel.new(cores: 2)
   (job, _) = kernel.start_job(2)
@@ -66,10 +109,45 @@ test "a core refuses to run past what it can count" {
   expect kernel.used(:process(job)) == max_ticks
 }
 
-// Takes the firings, and returns each one's deadline, time and overruns.
-fn Kernel.take_times(edit self) -> List<(Int, Int, Int)> {
-  @take_firings().map(firing => (firing.due, firing.used, firing.overruns))
+test "no core runs if one of them is too full" {
+  var kernel = Kernel.new(cores: 2)
+  (job, _) = kernel.start_job(1)
+  kernel.run_core(1, max_ticks / 2 - 5)
+  expect kernel.run(6) fails :counter_full
+  expect kernel.run_until_firing(6) fails :counter_full
+  kernel.run(5)
+  expect kernel.used(:process(job)) == 5
 }
+
+test "the room says when an idle kernel's counters will be full" {
+  var kernel = Kernel.new(cores: 256)
+  expect kernel.room() == 9_007_199_254_740_992
+  for _ in 0..104 { kernel.run(86_400_000_000_000) }
+  expect kernel.room() == 21_599_254_740_992
+  expect kernel.run(21_599_254_740_993) fails :counter_full
+  expect kernel.room() == 21_599_254_740_992
+  kernel.run(21_599_254_740_992)
+  expect kernel.room() == 0
+  kernel.run(0)
+  expect kernel.run(1) fails :counter_full
+}
+
+test "the room goes by the fullest core, and can bound a run until a firing" {
+  var kernel = Kernel.new(cores: 3)
+  first = 768_614_336_404_564_650
+  expect kernel.room() == first
+  kernel.run(10)
+  kernel.run_core(1, 5)
+  kernel.run_core(2, 3)
+  expect kernel.room() == first - 15
+
+  (job, _) = kernel.start_job(1)
+  kernel.set_alarm(:process(job), after: 100)
+  expect kernel.run_until_firing(kernel.room()) == 100
+  expect kernel.take_times() == [(100, 100, 0)] and kernel.room() == first - 115
+}
+
+// ---- Threads' alarms ----
 
 test "a thread's alarm fires once, on the exact tick, though the thread sleeps and moves" {
   var kernel = Kernel.new(cores: 2)
@@ -87,6 +165,15 @@ test "a thread's alarm fires once, on the exact tick, though the thread sleeps a
   expect kernel.take_firings()
     == [Firing { alarm, target, action: :notify, due: 15, used: 15, overruns: 0 }]
   expect not kernel.cancel(alarm)
+}
+
+test "a thread's alarms are exact, whatever tolerance they're given" {
+  var kernel = Kernel.new(cores: 1)
+  (_, threads) = kernel.start_job(1)
+  kernel.set_alarm(:thread(threads[0]), after: 10, tolerance: max_ticks)
+  kernel.set_limit(:thread(threads[0]), after: 20, tolerance: 500)
+  kernel.run(1000)
+  expect kernel.take_times() == [(10, 10, 0), (20, 20, 0)]
 }
 
 test "periods that end while a firing waits to be taken are its overruns" {
@@ -155,6 +242,8 @@ test "an exit ends a thread's alarms, and keeps their firings" {
   expect kernel.set_alarm(:thread(threads[0]), after: 1) fails :no_such_thread
 }
 
+// ---- Processes' alarms ----
+
 test "a check reports every whole period of a process" {
   var kernel = Kernel.new(cores: 2, tolerance: 1000)
   (job, _) = kernel.start_job(2)
@@ -198,6 +287,28 @@ test "an alarm that's due fires as its process's last thread leaves its core" {
   expect kernel.take_times() == [(10, 10, 0)]
 }
 
+test "an alarm that's looser than the kernel still fires as the last thread leaves" {
+  var kernel = Kernel.new(cores: 1)
+  (job, threads) = kernel.start_job(1)
+  kernel.set_alarm(:process(job), after: 10, tolerance: each(100, max_ticks))
+  kernel.run(20)
+  kernel.sleep(threads[0])
+  expect kernel.take_times() == [(10, 20, 0)]
+}
+
+test "the largest amounts, periods and tolerances don't overflow" {
+  var kernel = Kernel.new(cores: 1, tolerance: each(0, max_ticks))
+  (job, threads) = kernel.start_job(1)
+  target = each(Target.process(job), Target.thread(threads[0]))
+  kernel.set_alarm(target, after: max_ticks, period: max_ticks)
+  kernel.run_core(0, max_ticks)
+  kernel.set_alarm(target, after: max_ticks, period: max_ticks)
+  expect kernel.exit_process(job) == max_ticks
+  expect kernel.take_times() == [(max_ticks, max_ticks, 0)]
+}
+
+// ---- Sums ----
+
 test "threads that sleep, wake and exit hand their allowances on without a sum" {
   var kernel = Kernel.new(cores: 4)
   (job, threads) = kernel.start_job(4)
@@ -234,16 +345,7 @@ test "a process with no alarm takes no sums, and a canceled alarm takes one more
   expect kernel.sums == 2 and kernel.take_firings().is_empty()
 }
 
-test "the largest amounts, periods and tolerances don't overflow" {
-  var kernel = Kernel.new(cores: 1, tolerance: each(0, max_ticks))
-  (job, threads) = kernel.start_job(1)
-  target = each(Target.process(job), Target.thread(threads[0]))
-  kernel.set_alarm(target, after: max_ticks, period: max_ticks)
-  kernel.run_core(0, max_ticks)
-  kernel.set_alarm(target, after: max_ticks, period: max_ticks)
-  expect kernel.exit_process(job) == max_ticks
-  expect kernel.take_times() == [(max_ticks, max_ticks, 0)]
-}
+// ---- Limits ----
 
 test "a limit stops all of a process's threads, and nobody else's" {
   var kernel = Kernel.new(cores: 3)
@@ -291,54 +393,6 @@ test "a limit stops a job partway through a tick of many cores" {
   expect kernel.sums == 3
 }
 
-test "a run can end at the first firing" {
-  var kernel = Kernel.new(cores: 4)
-  (job, _) = kernel.start_job(4)
-  kernel.set_alarm(:process(job), after: 102)
-  expect kernel.run_until_firing(1000) == 26
-  expect kernel.run_until_firing(1000) == 0
-  expect kernel.take_times() == [(102, 102, 0)]
-  expect kernel.run_until_firing(1000) == 1000
-}
-
-test "no core runs if one of them is too full" {
-  var kernel = Kernel.new(cores: 2)
-  (job, _) = kernel.start_job(1)
-  kernel.run_core(1, max_ticks / 2 - 5)
-  expect kernel.run(6) fails :counter_full
-  expect kernel.run_until_firing(6) fails :counter_full
-  kernel.run(5)
-  expect kernel.used(:process(job)) == 5
-}
-
-test "the room says when an idle kernel's counters will be full" {
-  var kernel = Kernel.new(cores: 256)
-  expect kernel.room() == 9_007_199_254_740_992
-  for _ in 0..104 { kernel.run(86_400_000_000_000) }
-  expect kernel.room() == 21_599_254_740_992
-  expect kernel.run(21_599_254_740_993) fails :counter_full
-  expect kernel.room() == 21_599_254_740_992
-  kernel.run(21_599_254_740_992)
-  expect kernel.room() == 0
-  kernel.run(0)
-  expect kernel.run(1) fails :counter_full
-}
-
-test "the room goes by the fullest core, and can bound a run until a firing" {
-  var kernel = Kernel.new(cores: 3)
-  first = 768_614_336_404_564_650
-  expect kernel.room() == first
-  kernel.run(10)
-  kernel.run_core(1, 5)
-  kernel.run_core(2, 3)
-  expect kernel.room() == first - 15
-
-  (job, _) = kernel.start_job(1)
-  kernel.set_alarm(:process(job), after: 100)
-  expect kernel.run_until_firing(kernel.room()) == 100
-  expect kernel.take_times() == [(100, 100, 0)] and kernel.room() == first - 115
-}
-
 test "a check stops a job whose limit is due, though the tolerance isn't up" {
   var kernel = Kernel.new(cores: 2, tolerance: 100)
   (job, _) = kernel.start_job(2)
@@ -347,6 +401,8 @@ test "a check stops a job whose limit is due, though the tolerance isn't up" {
   expect kernel.check(:process(job)) == 12
   expect kernel.take_times() == [(10, 12, 0)] and kernel.thread_on(0) is none
 }
+
+// ---- Loose and tight alarms on one process ----
 
 test "a tight warning and a tight limit are on time in a loose kernel" {
   var kernel = Kernel.new(cores: 8, tolerance: 10_000)
@@ -411,23 +467,7 @@ test "a loose alarm gathers overruns at a tight one's sums, up to a stop" {
   ]
 }
 
-test "an alarm that's looser than the kernel still fires as the last thread leaves" {
-  var kernel = Kernel.new(cores: 1)
-  (job, threads) = kernel.start_job(1)
-  kernel.set_alarm(:process(job), after: 10, tolerance: each(100, max_ticks))
-  kernel.run(20)
-  kernel.sleep(threads[0])
-  expect kernel.take_times() == [(10, 20, 0)]
-}
-
-test "a thread's alarms are exact, whatever tolerance they're given" {
-  var kernel = Kernel.new(cores: 1)
-  (_, threads) = kernel.start_job(1)
-  kernel.set_alarm(:thread(threads[0]), after: 10, tolerance: max_ticks)
-  kernel.set_limit(:thread(threads[0]), after: 20, tolerance: 500)
-  kernel.run(1000)
-  expect kernel.take_times() == [(10, 10, 0), (20, 20, 0)]
-}
+// ---- Time left ----
 
 test "time left goes by the next deadline, and asking fires nothing and takes no sum" {
   var kernel = Kernel.new(cores: 2, tolerance: 100)
@@ -456,6 +496,8 @@ test "a limit that has fired has time left until its target exits, whatever is s
   _ = kernel.start_job(1)
   expect kernel.time_left(limit) is none and kernel.time_left(later) is none
 }
+
+// ---- Extensions and holds ----
 
 test "a limit can be extended before and after it fires, and each stop has its own firing" {
   var kernel = Kernel.new(cores: 4)
@@ -521,13 +563,6 @@ test "extending moves the deadline first, and then checks the target" {
     expect kernel.take_times() == [(30, 60, 0)] and kernel.thread_on(0) is none
     expect kernel.time_left(limit) == -30
   }
-}
-
-// Takes firings that all have to be stops, and returns each one's limit, deadline and time.
-fn Kernel.take_stops(edit self) -> List<(AlarmId, Int, Int)> {
-  firings = @take_firings()
-  expect firings.all(firing => firing.action is :stop and firing.overruns == 0)
-  firings.map(firing => (firing.alarm, firing.due, firing.used))
 }
 
 test "a thread can be woken once no limit holds it or its process" {
@@ -605,17 +640,7 @@ test "an extension can't leave more than the largest amount to go" {
   expect kernel.time_left(limit) == max_ticks and kernel.take_firings().is_empty()
 }
 
-// Makes a kernel of one core, with two processes. The first has a thread, which is awake.
-fn with_one_worker(tolerance: Ticks = 0) -> (Kernel, ProcessId, ProcessId, ThreadId) {
-  var kernel = Kernel.new(cores: 1, tolerance)
-  (p, threads) = kernel.start_job(1)
-  q = kernel.spawn_process()
-  (kernel, p, q, threads[0])
-}
-
-fn Kernel.times_of(self, p: ProcessId, q: ProcessId, thread: ThreadId) -> (Int, Int, Int) {
-  (@used(:process(p)), @used(:process(q)), @used(:thread(thread)))
-}
+// ---- Moving a thread to another process ----
 
 test "a running thread that's moved carries on, and its ticks count in its new process" {
   var (kernel, p, q, worker) = with_one_worker()
