@@ -147,6 +147,20 @@ test "the room goes by the fullest core, and can bound a run until a firing" {
   expect kernel.take_times() == [(100, 100, 0)] and kernel.room() == first - 115
 }
 
+test "a core with room of its own can run past the room, which bounds a run that would end sooner" {
+  var kernel = Kernel.new(cores: 2)
+  (job, _) = kernel.start_job(1)
+  kernel.run_core(1, (1 << 60) - 5)
+  expect kernel.room() == 5
+  kernel.run_core(0, 1000)
+  expect kernel.room() == 5
+
+  kernel.set_alarm(:process(job), after: 3)
+  expect kernel.run_until_firing(6) fails :counter_full
+  expect kernel.run_until_firing(5) == 3
+  expect kernel.take_times() == [(1003, 1003, 0)] and kernel.room() == 2
+}
+
 // ---- Threads' alarms ----
 
 test "a thread's alarm fires once, on the exact tick, though the thread sleeps and moves" {
@@ -240,6 +254,16 @@ test "an exit ends a thread's alarms, and keeps their firings" {
   expect not kernel.cancel(alarm)
   expect kernel.take_times() == [(2, 2, 0)]
   expect kernel.set_alarm(:thread(threads[0]), after: 1) fails :no_such_thread
+}
+
+test "a canceled alarm's firing is still delivered, and gets no more overruns" {
+  var kernel = Kernel.new(cores: 1)
+  (_, threads) = kernel.start_job(1)
+  alarm = kernel.set_alarm(:thread(threads[0]), after: 5, period: 5)
+  kernel.run(12)
+  expect kernel.cancel(alarm)
+  kernel.run(100)
+  expect kernel.take_times() == [(5, 5, 1)]
 }
 
 // ---- Processes' alarms ----
@@ -402,6 +426,59 @@ test "a check stops a job whose limit is due, though the tolerance isn't up" {
   expect kernel.take_times() == [(10, 12, 0)] and kernel.thread_on(0) is none
 }
 
+test "a limit that's due but within its tolerance can be canceled, and never fires" {
+  var kernel = Kernel.new(cores: 1, tolerance: 100)
+  (job, _) = kernel.start_job(1)
+  limit = kernel.set_limit(:process(job), after: 10)
+  kernel.run(60)
+  expect kernel.cancel(limit)
+  kernel.run(1000)
+  expect kernel.take_firings().is_empty() and kernel.used(:process(job)) == 1060
+}
+
+test "setting an alarm fires a limit that's due, and the alarm waits while the job is stopped" {
+  var kernel = Kernel.new(cores: 1, tolerance: 100)
+  (job, _) = kernel.start_job(1)
+  limit = kernel.set_limit(:process(job), after: 10)
+  kernel.run(60)
+  alarm = kernel.set_alarm(:process(job), after: 5)
+  expect kernel.take_stops() == [(limit, 10, 60)]
+  expect kernel.time_left(limit) == -50 and kernel.time_left(alarm) == 5
+  kernel.run(1000)
+  expect kernel.take_firings().is_empty() and kernel.used(:process(job)) == 60
+}
+
+test "a wide job's threads are stopped one by one, until its own limit stops the rest" {
+  var kernel = Kernel.new(cores: 64), expected = List<Firing>()
+  (job, threads) = kernel.start_job(64)
+  for core, thread in threads {
+    (target, due) = (Target.thread(thread), 100 * (core + 1))
+    alarm = kernel.set_limit(target, after: due)
+    if core <= 17 {
+      expected.push(Firing { alarm, target, action: :stop, due, used: due, overruns: 0 })
+    }
+  }
+
+  target = Target.process(job)
+  alarm = kernel.set_alarm(target, after: 6400, period: 6400)
+  limit = kernel.set_limit(target, after: 100_000)
+  expected.insert(1, Firing { alarm, target, action: :notify, due: 6400, used: 6400, overruns: 14 })
+  expected.push(Firing {
+    alarm: limit,
+    target,
+    action: :stop,
+    due: 100_000,
+    used: 100_000,
+    overruns: 0,
+  })
+
+  kernel.run(6400)
+  expect kernel.take_firings() == expected
+  for core in 18..=25 { expect kernel.used(:thread(threads[core])) == 1803 }
+  for core in 26..=63 { expect kernel.used(:thread(threads[core])) == 1802 }
+  expect (kernel.sums, kernel.refills) == (56, 3400)
+}
+
 // ---- Loose and tight alarms on one process ----
 
 test "a tight warning and a tight limit are on time in a loose kernel" {
@@ -465,6 +542,26 @@ test "a loose alarm gathers overruns at a tight one's sums, up to a stop" {
     Firing { alarm: tight, target, action: :notify, due: 1100, used: 1100, overruns: 0 },
     Firing { alarm: loose, target, action: :notify, due: 1100, used: 1100, overruns: 0 },
   ]
+}
+
+test "a thread's alarm and its process's loose one both catch up when the thread is stopped" {
+  var kernel = Kernel.new(cores: 1)
+  (job, threads) = kernel.start_job(1)
+  (process, thread) = (Target.process(job), Target.thread(threads[0]))
+  tight = kernel.set_alarm(process, after: 100, period: 100)
+  loose = kernel.set_alarm(process, after: 100, period: 30, tolerance: 1_000_000_000)
+  own = kernel.set_alarm(thread, after: 7, period: 7)
+  limit = kernel.set_limit(thread, after: 1050)
+  if each(false, true) { kernel.run_core(0, 2000) } else { kernel.run(2000) }
+  expect kernel.take_firings() == [
+    Firing { alarm: own, target: thread, action: :notify, due: 7, used: 7, overruns: 149 },
+    Firing { alarm: tight, target: process, action: :notify, due: 100, used: 100, overruns: 9 },
+    Firing { alarm: loose, target: process, action: :notify, due: 100, used: 100, overruns: 31 },
+    Firing { alarm: limit, target: thread, action: :stop, due: 1050, used: 1050, overruns: 0 },
+  ]
+
+  expect (kernel.time_left(tight), kernel.time_left(loose), kernel.time_left(own)) == (50, 10, 7)
+  expect (kernel.sums, kernel.refills) == (12, 11)
 }
 
 // ---- Time left ----
@@ -590,6 +687,22 @@ test "a thread can be woken once no limit holds it or its process" {
   expect kernel.used(:thread(b)) == 85 and kernel.time_left(p) == 30
 }
 
+test "a wake is refused for the thread's state before it's refused for the core's" {
+  var kernel = Kernel.new(cores: 2)
+  (_, threads) = kernel.start_job(2)
+  (a, b) = (threads[0], threads[1])
+  limit = kernel.set_limit(:thread(a), after: 10)
+  kernel.run(20)
+  for core in [1, 7] { expect kernel.wake(a, core) fails :stopped }
+  expect kernel.wake(b, 7) fails :already_running
+
+  kernel.extend(limit, 1)
+  expect kernel.wake(a, 7) fails :no_such_core
+  expect kernel.wake(a, 1) fails :core_busy
+  kernel.wake(a, 0)
+  expect kernel.thread_on(0) == a
+}
+
 test "an extended limit keeps its place among ties, and its tolerance" {
   var kernel = Kernel.new(cores: 1, tolerance: 1000)
   (job, threads) = kernel.start_job(1)
@@ -623,6 +736,24 @@ test "only a limit that hasn't ended can be extended" {
   kernel.exit_thread(threads[0])
   for id in [alarm, canceled, exited] { expect kernel.extend(id, 1) fails :no_such_limit }
   expect kernel.time_left(canceled) is none and kernel.time_left(exited) is none
+}
+
+test "the id of a limit that let go and was canceled doesn't find the limits set after it" {
+  var kernel = Kernel.new(cores: 1)
+  (job, threads) = kernel.start_job(1)
+  canceled = kernel.set_limit(:process(job), after: 10)
+  kernel.run(20)
+  kernel.extend(canceled, 5)
+  expect kernel.cancel(canceled)
+  sooner = kernel.set_limit(:process(job), after: 7)
+  later = kernel.set_limit(:process(job), after: 9)
+  expect not kernel.cancel(canceled)
+  expect kernel.extend(canceled, 1) fails :no_such_limit
+
+  kernel.wake(threads[0], 0)
+  kernel.run(20)
+  expect kernel.take_stops() == [(canceled, 10, 10), (sooner, 17, 17)]
+  expect kernel.time_left(later) == 2
 }
 
 test "an extension can't leave more than the largest amount to go" {
