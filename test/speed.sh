@@ -11,23 +11,23 @@ try_within() (
   expect_output ./program expected
 )
 
-try_within 2 tests/speed/wide_job.stet <<'END'
+try_within 2 tests/speed/fixed_wide_job.stet <<'END'
 (16384000, 16384000) with 8191 overruns
 each thread stopped at its limit, in order: true
 134225920000 ticks, 36179 sums, 686952896 refills
 END
 
-try_within 30 tests/speed/wide_jobs.stet <<'END'
+try_within 30 tests/speed/drawn_wide_jobs.stet <<'END'
 36 jobs
 END
 
-try_within 1 tests/speed/loose_alarms.stet <<'END'
+try_within 1 tests/speed/fixed_loose_alarms.stet <<'END'
 1001 firings, as expected: true
 201001 sums, 600000 refills
 1001 firings, as expected: true
 201001 sums, 600000 refills
 END
 
-try_within 20 tests/speed/mixed_alarms.stet <<'END'
+try_within 20 tests/speed/drawn_loose_alarms.stet <<'END'
 18 jobs
 END
