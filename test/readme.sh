@@ -2,13 +2,13 @@
 # A new program that follows README.md builds, prints what it shows, and can be released.
 . tests/user/helpers.sh
 
-# Tries the example with this number, which has to print what's on standard input.
+# Takes a name for an example, and some words from its code. It has to print what's on standard input.
 try_example() (
   cat > "$work/expected"
-  readme_block text "$1" | diff "$work/expected" -
+  readme_example text "$2" | diff "$work/expected" -
 
-  readme_block stet "$1" > "$work/example.stet"
-  new_program "example$1" < "$work/example.stet"
+  readme_example stet "$2" > "$work/example.stet"
+  new_program "$1" < "$work/example.stet"
   stet build
   expect_output tmp/main "$work/expected"
 
@@ -16,13 +16,13 @@ try_example() (
   expect_output out/main "$work/expected"
 )
 
-try_example 1 <<'END'
+try_example warn_and_stop 'kernel.set_alarm' <<'END'
 notify at 300072, with 2 overruns
 stop at 1000100, with 0 overruns
 1000100 ticks took 6 sums
 END
 
-try_example 2 <<'END'
+try_example top_up 'fn top_up' <<'END'
 1000 left
 500 left
 500 left
@@ -30,7 +30,7 @@ stop at 1200
 500 left
 END
 
-try_example 3 <<'END'
+try_example next_job 'kernel.move_thread' <<'END'
 the jobs used 30 and 40
 the worker was stopped at 70
 END

@@ -3,7 +3,8 @@
 # state the limit is in.
 . tests/user/helpers.sh
 
-readme_block stet 2 | sed '/^fn main/,$d' | cat - tests/user/top_ups.txt > "$work/recipe.stet"
+readme_example stet 'fn top_up' > "$work/example.stet"
+sed '/^fn main/,$d' "$work/example.stet" | cat - tests/user/top_ups.txt > "$work/recipe.stet"
 new_program recipe < "$work/recipe.stet"
 stet build
 echo '6144 top-ups' > expected

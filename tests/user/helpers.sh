@@ -5,10 +5,20 @@ package=$PWD
 work=$(mktemp -d)
 trap 'rm -rf "$work"' EXIT
 
-# Prints one of README.md's blocks of code in a language. They're numbered from 1.
-readme_block() {
-  awk -v start="\`\`\`$1" -v number="$2" \
-    '/^```/ { inside = ($0 == start && ++seen == number); next } inside' "$package/README.md"
+# Prints the example in README.md whose code has these words, and fails unless just one has them.
+# With `stet` it prints that code, and with `text` the output that's shown below it.
+readme_example() {
+  awk -v language="$1" -v words="$2" '
+    /^```./ { fence = substr($0, 4); block = ""; next }
+    /^```$/ {
+      if (fence == "stet") { is_wanted = index(block, words) > 0 }
+      if (is_wanted && fence == language) { printf "%s", block; found++ }
+      if (fence != "stet") { is_wanted = 0 }
+      next
+    }
+    { block = block $0 "\n" }
+    END { exit found != 1 }
+  ' "$package/README.md"
 }
 
 # Makes a program whose source is on standard input, adds the package, and goes to its folder.
