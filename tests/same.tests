@@ -49,10 +49,7 @@ test "with wide jobs whose threads are stopped one by one, among many sums" (see
   var rng = random.new(seed)
   (cores, scale) = (rng.between(40, 200), rng.between(50, 100 << rng.below(16)))
   var pair = Pair.new(Shape { cores, jobs: rng.between(1, 2), scale }, rng)
-  for thread in copy pair.threads {
-    pair.add_limit(:thread(thread), after: pair.rng.between(1, scale), tolerance: none)
-  }
-
+  pair.limit_each_thread(most: scale)
   for process in copy pair.processes {
     period = pair.rng.between(scale, 8 * scale)
     tolerance = pair.rng.below(2) * pair.rng.below(period)
@@ -69,10 +66,7 @@ test "with loose alarms that gather overruns beside tight ones, until their thre
   var rng = random.new(seed)
   (cores, scale) = (rng.between(1, 5), rng.between(20, 300))
   var pair = Pair.new(Shape { cores, jobs: rng.between(1, 2), scale }, rng)
-  for thread in copy pair.threads {
-    pair.add_limit(:thread(thread), after: pair.rng.between(1, 3 * scale), tolerance: none)
-  }
-
+  pair.limit_each_thread(most: 3 * scale)
   for process in copy pair.processes {
     for _ in 0..pair.rng.between(2, 10) {
       period = pair.rng.between(1, 30)
@@ -223,6 +217,12 @@ fn Pair.set_alarm(edit self, target: Target) {
     }
 
     @add_alarm(target, after, period, tolerance)
+  }
+}
+
+fn Pair.limit_each_thread(edit self, most: Int) {
+  for thread in copy @threads {
+    @add_limit(:thread(thread), after: @rng.between(1, most), tolerance: none)
   }
 }
 
