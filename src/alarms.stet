@@ -1,4 +1,4 @@
-// The alarms that are set, and the firings that the caller hasn't taken yet.
+// The alarms that are set, and how they fire.
 //
 // Once a thread's alarm has fired, the rest of a run can only add to its overruns, which nobody can
 // see until the run is over. So at its first overrun it's paused: it leaves its queue, and the
@@ -9,6 +9,7 @@ part limits, pauses, queues
 
 import idmap { Id }
 import ../cpualarm { Action, Firing, Target }
+import ./firings { FiringNumber, Firings, keeps_firings, reported }
 import ./schedule { Schedule }
 import ./slab { Slab, Slot, Tagged, Vacancy, no_slot }
 import ./units { Amount, Deadline, Ticks, no_deadline }
@@ -31,7 +32,7 @@ pub type Alarm {
   id: AlarmId = Id.from_number(0),
   serial: Int = 0,
   owner: Slot = no_slot,
-  last_firing: u32 = 0,  // How many firings came before its latest one. This wraps, like `taken`.
+  last_firing: FiringNumber = 0,
   tag: u32 = 0,
   is_paused: Bool = false,  // It's in its process's `Pause`.
   by_deadline: Links = Links {},
@@ -45,15 +46,11 @@ Alarm is Tagged {
   fn set_vacancy(edit self, free: Vacancy) { (@owner, @last_firing) = (free.slot, free.tag) }
 }
 
-// The list of firings starts with this much room, so that it seldom has to grow.
-const usual_firings = 32
-
 pub type Alarms {
   armed: Slab<Alarm>,
   held: Slab<Alarm>,
   moved: Map<AlarmId, Place> = Map(),
-  pending: List<Firing> = [],
-  taken: u32 = 0,  // How many firings came before those that are pending.
+  firings: Firings = Firings.new(),
   next_serial: Int = 0,
 
   // These are empty between runs.
@@ -149,10 +146,7 @@ inline fn Alarms.fire_first(edit self, edit queue: Queue, target: Target, used: 
     return true
   }
 
-  waiting = @pending.size
-  @fire(slot, target, used)
-  is_overrun = @pending.size == waiting
-
+  is_overrun = @fire(slot, target, used)
   alarm = @armed.at(slot)
   if alarm.schedule.period == 0 {
     @remove(edit queue, slot)
@@ -178,8 +172,9 @@ pub fn Alarms.resume(edit self, edit queue: Queue, slot: Slot, target: Target, u
   @enqueue(edit queue, slot)
 }
 
-// Reports all the expiries of an alarm that's due, and leaves the caller to mend its queue.
-inline fn Alarms.fire(edit self, slot: Slot, target: Target, used: Ticks) {
+// Reports all the expiries of an alarm that's due, and leaves the caller to mend its queue. Returns
+// true if they were all overruns of a firing that's waiting.
+inline fn Alarms.fire(edit self, slot: Slot, target: Target, used: Ticks) -> ignorable Bool {
   require @armed.at(slot).tag != 0
   claim @has_only_reported(old self, target, used) and not @armed.at(slot).schedule.is_due(used)
 
@@ -188,42 +183,15 @@ inline fn Alarms.fire(edit self, slot: Slot, target: Target, used: Ticks) {
   due = alarm.schedule.deadline
   expiries = alarm.schedule.catch_up(used)
   firing = Firing { alarm: alarm.id, target, action, due, used, overruns: expiries - 1 }
-  report(firing, edit alarm.last_firing, edit @pending, @taken)
+  @firings.report(firing, edit alarm.last_firing)
 }
 
-// Adds a firing to those that are pending, or to the overruns of its alarm's last one, if that's
-// still there. So a caller who's slow to take them costs no memory. Each stop has its own firing.
-inline fn report(firing: Firing, edit last_firing: u32, edit pending: List<Firing>, taken: u32) {
-  spec was_waiting =
-    firing.action is :notify and (old pending).get(old last_firing -% taken)?.alarm == firing.alarm
-  claim pending.size == old pending.size + Int(not was_waiting)
-    and (was_waiting or pending.last() == firing)
-  claim pending.get(last_firing -% taken)?.alarm == firing.alarm
-    and keeps_firings(old pending, pending)
-  claim every id: AlarmId {
-    reported(pending, id)
-      == reported(old pending, id) + if id == firing.alarm { 1 + firing.overruns } else { 0 }
-  }
-
-  position = last_firing -% taken
-  if firing.action is :notify
-      and position < pending.size
-      and pending[position].alarm == firing.alarm {
-    pending[position].overruns += 1 + firing.overruns
-  } else {
-    last_firing = taken +% u32(pending.size)
-    if pending.is_empty() { pending.reserve(usual_firings) }
-    pending.push(firing)
-  }
-}
-
-pub fn Alarms.has_firings(self) -> Bool { not @pending.is_empty() }
+pub fn Alarms.has_firings(self) -> Bool { not @firings.waiting.is_empty() }
 
 pub fn Alarms.take_firings(edit self) -> List<Firing> {
-  claim result == old @pending and @pending.is_empty()
+  claim result == old @firings.waiting and @firings.waiting.is_empty()
 
-  @taken = @taken +% u32.wrap(@pending.size)
-  @pending.take()
+  @firings.take_all()
 }
 
 fn Alarm.has(self, flag: Int) -> Bool { @serial & flag != 0 }
@@ -231,22 +199,15 @@ fn Alarm.has(self, flag: Int) -> Bool { @serial & flag != 0 }
 // Each alarm's firings and overruns have grown by just the expiries that its schedule gave up. The
 // firings that were waiting are still there, and no new one is early.
 spec fn Alarms.has_only_reported(self, before: Alarms, target: Target, used: Int) -> Bool {
-  keeps_firings(before.pending, @pending)
-    and (every at in before.pending.size..@pending.size {
-      firing = @pending[at]
+  keeps_firings(before.firings.waiting, @firings.waiting)
+    and (every at in before.firings.waiting.size..@firings.waiting.size {
+      firing = @firings.waiting[at]
       firing.target == target and firing.due <= firing.used and firing.used == used
     })
     and every id: AlarmId {
-      reported(@pending, id) + unreported(@armed.slots(), id, used)
-        == reported(before.pending, id) + unreported(before.armed.slots(), id, used)
+      reported(@firings.waiting, id) + unreported(@armed.slots(), id, used)
+        == reported(before.firings.waiting, id) + unreported(before.armed.slots(), id, used)
     }
-}
-
-// An alarm's firings plus its overruns.
-spec fn reported(firings: [Firing], id: AlarmId) -> Int {
-  opaque
-
-  firings.sum(firing => if firing.alarm == id { 1 + firing.overruns } else { 0 })
 }
 
 // A limit that has let go is in a new slot, so this looks for the id in all of them.
@@ -263,12 +224,5 @@ spec fn unreported(alarms: [Alarm], id: AlarmId, used: Int) -> Int {
 spec fn Alarms.owes_as_much_as(self, before: Alarms, used: Int) -> Bool {
   every id: AlarmId {
     unreported(@armed.slots(), id, used) == unreported(before.armed.slots(), id, used)
-  }
-}
-
-// Only their overruns may differ.
-spec fn keeps_firings(before: [Firing], after: [Firing]) -> Bool {
-  before.size <= after.size and every at, firing in before {
-    after[at] == Firing { ..firing, overruns: after[at].overruns }
   }
 }

@@ -5,9 +5,9 @@ fn Alarms.resume_all(edit self, edit queue: Queue, used: Int) {
   while @take_paused() is some(slot) { @resume(edit queue, slot, :thread(Id.from_number(0)), used) }
 }
 
-test "a pending firing gets its overruns, even as the count of firings wraps" {
+test "a waiting firing gets its overruns, even as the count of firings wraps" {
   var alarms = Alarms.new(), queue = Queue.new()
-  alarms.taken = u32.max_value() - u32(each(0..4))
+  alarms.firings = firings.after_taking(u32.max_value() - u32(each(0..4)))
   for after in 1..=3 {
     _ = alarms.add(edit queue, :thread(1), :notify, Schedule.new(0, after, after, 0))
   }

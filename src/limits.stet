@@ -20,7 +20,7 @@ pub fn Alarms.extend(
 ) -> ignorable Place {
   spec before = (old self).at(place)
   spec deadline = before.schedule.deadline + amount
-  claim @at(result).is_moved_from(before, amount) and @pending == old @pending
+  claim @at(result).is_moved_from(before, amount) and @firings.waiting == old @firings.waiting
 
   // It lets go exactly when its deadline is beyond the time used.
   claim (result is :held(_)) == (place is :held(_) and deadline <= used)
@@ -45,7 +45,8 @@ fn Alarms.fire_limit(edit self, edit queue: Queue, slot: Slot, target: Target, u
   spec before = (old @armed).slots()[slot]
 
   // Each stop has its own firing, and the limit is kept with the deadline that it fired for.
-  claim @pending.size == old @pending.size + 1 and @pending.last()?.alarm == before.id
+  claim @firings.waiting.size == old @firings.waiting.size + 1
+    and @firings.waiting.last()?.alarm == before.id
   claim queue.is_held() and @at(:held(queue.holder)).is_moved_from(before, 0)
   claim @has_only_reported(old self, target, used)
 

@@ -56,10 +56,9 @@ pub fn Alarms.unpause_all(edit self, edit queue: Queue, process: Slot, target: T
   @pauses.swap_remove(process)
 }
 
-// Says whether an alarm repeats, and has a firing that's waiting.
 inline fn Alarms.can_only_overrun(self, slot: Slot) -> Bool {
   alarm = @armed.at(slot)
-  alarm.schedule.period != 0 and @pending.get(alarm.last_firing -% @taken)?.alarm == alarm.id
+  alarm.schedule.period != 0 and @firings.is_waiting(alarm.id, alarm.last_firing)
 }
 
 // Pauses an alarm that has just fired.
