@@ -2,11 +2,11 @@
 //
 // It gives up its slot in `armed` as any one-shot alarm does, so the ids of later alarms don't
 // depend on how long it's kept. From then on its id is looked up in `moved`, even once it's armed
-// again in another slot. The limits that hold one target are a list, in their links by deadline.
+// again in another slot.
 
 part of alarms
 
-pub fn Queue.is_held(self) -> Bool { @holder != no_slot }
+pub fn Queue.is_held(self) -> Bool { not @holders.is_empty() }
 
 pub fn Alarms.is_limit(self, place: Place) -> Bool { @at(place).has(limit_flag) }
 
@@ -47,7 +47,7 @@ fn Alarms.fire_limit(edit self, edit queue: Queue, slot: Slot, target: Target, u
   // Each stop has its own firing, and the limit is kept with the deadline that it fired for.
   claim @firings.waiting.size == old @firings.waiting.size + 1
     and @firings.waiting.last()?.alarm == before.id
-  claim queue.is_held() and @at(:held(queue.holder)).is_moved_from(before, 0)
+  claim queue.is_held() and @at(:held(queue.holders.first)).is_moved_from(before, 0)
   claim @has_only_reported(old self, target, used)
 
   limit = @armed.at(slot)
@@ -57,7 +57,7 @@ fn Alarms.fire_limit(edit self, edit queue: Queue, slot: Slot, target: Target, u
 }
 
 fn Alarms.rearm(edit self, edit queue: Queue, held: Slot) -> Slot {
-  limit = Alarm { ..@held.at(held), by_deadline: Links {}, by_cutoff: Links {} }
+  limit = Alarm { ..@held.at(held), links: Links {}, cutoff_links: Links {} }
   @let_go(edit queue, held)
   slot = @armed.add(limit)
   @enqueue(edit queue, slot)
@@ -66,23 +66,15 @@ fn Alarms.rearm(edit self, edit queue: Queue, held: Slot) -> Slot {
 }
 
 fn Alarms.hold(edit self, edit queue: Queue, limit: Alarm) {
-  claim queue == Queue { ..old queue, holder: queue.holder } and queue.is_held()
+  claim queue == Queue { ..old queue, holders: queue.holders } and queue.is_held()
 
-  slot = @held.add(Alarm { ..limit, by_deadline: Links { next: queue.holder } })
-  @held.at(queue.holder).by_deadline.previous = slot
-  queue.holder = slot
+  slot = @held.add(limit)
+  queue.holders.push(edit @held, slot)
   @moved[limit.id] = :held(slot)
 }
 
 fn Alarms.let_go(edit self, edit queue: Queue, slot: Slot) {
-  links = @held.at(slot).by_deadline
-  if slot == queue.holder {
-    queue.holder = links.next
-  } else {
-    @held.at(links.previous).by_deadline.next = links.next
-  }
-
-  @held.at(links.next).by_deadline.previous = links.previous
+  queue.holders.remove(edit @held, slot)
   @moved.swap_remove(@held.at(slot).id)
   @held.remove(slot)
 }

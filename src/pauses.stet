@@ -7,9 +7,8 @@
 
 part of alarms
 
-// The paused alarms of one process, as a list in their links by deadline, and the total that its
-// latest check found.
-type Pause { first: Slot = no_slot, checked: Ticks = 0 }
+// The paused alarms of one process, and the total that its latest check found.
+type Pause { alarms: Chain = Chain {}, checked: Ticks = 0 }
 
 // Does what `fire_due` does, for a process whose tolerances differ. `unpause_all` has to follow.
 pub fn Alarms.fire_or_pause(
@@ -49,8 +48,8 @@ pub fn Alarms.unpause_all(edit self, edit queue: Queue, process: Slot, target: T
   claim @has_only_reported(old self, target, (old @pauses).get(process)?.checked else 0)
 
   used = @pauses.get(process)?.checked else return
-  while @pauses[process].first != no_slot {
-    @unpause(edit queue, @pauses[process].first, target, used)
+  while not @pauses[process].alarms.is_empty() {
+    @unpause(edit queue, @pauses[process].alarms.first, target, used)
   }
 
   @pauses.swap_remove(process)
@@ -68,9 +67,7 @@ fn Alarms.pause(edit self, edit queue: Queue, slot: Slot) {
   queue.root = @detach(:deadline, queue.root, slot)
   @move_cutoff(edit queue, slot)
   @armed.at(slot).is_paused = true
-  next = replace(edit @pauses.get_or_insert(@armed.at(slot).owner, Pause {}).first, slot)
-  @links(:deadline, slot).next = next
-  @links(:deadline, next).previous = slot
+  @pauses.get_or_insert(@armed.at(slot).owner, Pause {}).alarms.push(edit @armed, slot)
 }
 
 fn Alarms.unpause(edit self, edit queue: Queue, slot: Slot, target: Target, used: Ticks) {
@@ -89,15 +86,7 @@ fn Alarms.unpause(edit self, edit queue: Queue, slot: Slot, target: Target, used
 inline fn Alarms.unlink_paused(edit self, slot: Slot) {
   claim every used: Int { @owes_as_much_as(old self, used) }
 
-  links = @armed.at(slot).by_deadline
-  edit pause = @pauses[@armed.at(slot).owner]
-  if slot == pause.first {
-    pause.first = links.next
-  } else {
-    @links(:deadline, links.previous).next = links.next
-  }
-
-  @links(:deadline, links.next).previous = links.previous
+  @pauses[@armed.at(slot).owner].alarms.remove(edit @armed, slot)
   @armed.at(slot).is_paused = false
 }
 

@@ -9,13 +9,13 @@ part of alarms
 // The alarms on one thread or process, as a pairing heap in order of deadline and serial.
 pub type Queue {
   root: Slot = no_slot,
-  tightest: Slot = no_slot,  // The root of its heap in order of cutoff, if it has one.
-  holder: Slot = no_slot,    // The first of the limits that hold its target.
+  tightest: Slot = no_slot,   // The root of its heap in order of cutoff, if it has one.
+  holders: Chain = Chain {},  // The limits that hold its target.
 }
 
 type Order = deadline | cutoff
 
-// An alarm's place in a heap. A first child's `previous` is its parent.
+// An alarm's place in a heap or a Chain. In a heap, a first child's `previous` is its parent.
 type Links { child: Slot = no_slot, next: Slot = no_slot, previous: Slot = no_slot }
 
 pub fn Queue.new() -> Queue { Queue {} }
@@ -43,7 +43,7 @@ pub inline fn Alarms.has_due(self, queue: Queue, used: Int) -> Bool {
 // Starts to load the alarms that `fire_due` will read.
 pub inline fn Alarms.prefetch(self, queue: Queue) {
   @armed.prefetch(queue.root)
-  @armed.prefetch(@armed.at(queue.root).by_deadline.child)
+  @armed.prefetch(@armed.at(queue.root).links.child)
 }
 
 inline fn Alarms.enqueue(edit self, edit queue: Queue, slot: Slot) {
@@ -68,7 +68,7 @@ inline fn Alarms.dequeue(edit self, edit queue: Queue, slot: Slot) {
   claim every used: Int { @owes_as_much_as(old self, used) }
 
   if queue.is_mixed() { queue.tightest = @detach(:cutoff, queue.tightest, slot) }
-  if slot == queue.root and @links(:deadline, slot).child == no_slot {
+  if slot == queue.root and @heap_links(:deadline, slot).child == no_slot {
     queue.root = no_slot
   } else {
     queue.root = @detach(:deadline, queue.root, slot)
@@ -81,8 +81,8 @@ fn Alarms.order_by_cutoff(edit self, root: Slot) -> Slot {
 
   var rest: List<Slot> = [root]
   while rest.pop() is some(slot) {
-    links = @armed.at(slot).by_deadline
-    @armed.at(slot).by_cutoff = links
+    links = @armed.at(slot).links
+    @armed.at(slot).cutoff_links = links
     if links.child != no_slot { rest.push(links.child) }
     if links.next != no_slot and slot != root { rest.push(links.next) }
   }
@@ -92,8 +92,8 @@ fn Alarms.order_by_cutoff(edit self, root: Slot) -> Slot {
 
 // A repeating alarm soon has the rest of its queue under one child, so this is its usual case.
 inline fn Alarms.is_still_first(self, root: Slot) -> Bool {
-  child = @armed.at(@links(:deadline, root).child)
-  child.by_deadline.next == no_slot and @armed.at(root).schedule.deadline < child.schedule.deadline
+  child = @armed.at(@heap_links(:deadline, root).child)
+  child.links.next == no_slot and @armed.at(root).schedule.deadline < child.schedule.deadline
 }
 
 // Joins two heaps that aren't empty, and returns the root.
@@ -106,10 +106,10 @@ fn Alarms.meld(edit self, order: Order, one: Slot, other: Slot) -> Slot {
     (other, one)
   }
 
-  sibling = replace(edit @links(order, root).child, child)
-  @links(order, child).previous = root
-  @links(order, child).next = sibling
-  @links(order, sibling).previous = child
+  sibling = replace(edit @heap_links(order, root).child, child)
+  @heap_links(order, child).previous = root
+  @heap_links(order, child).next = sibling
+  @heap_links(order, sibling).previous = child
   root
 }
 
@@ -125,13 +125,13 @@ inline fn Alarms.attach(edit self, order: Order, root: Slot, slot: Slot) -> Slot
 fn Alarms.detach(edit self, order: Order, root: Slot, slot: Slot) -> Slot {
   claim @has_only_relinked(old self)
 
-  children = @meld_siblings(order, replace(edit @links(order, slot).child, no_slot))
+  children = @meld_siblings(order, replace(edit @heap_links(order, slot).child, no_slot))
   if slot == root { return children }
 
-  (previous, next) = (@links(order, slot).previous, @links(order, slot).next)
-  edit before = @links(order, previous)
+  (previous, next) = (@heap_links(order, slot).previous, @heap_links(order, slot).next)
+  edit before = @heap_links(order, previous)
   if before.child == slot { before.child = next } else { before.next = next }
-  @links(order, next).previous = previous
+  @heap_links(order, next).previous = previous
   if children == no_slot { root } else { @meld(order, root, children) }
 }
 
@@ -141,24 +141,24 @@ fn Alarms.meld_siblings(edit self, order: Order, first: Slot) -> Slot {
 
   var rest = first, pairs = no_slot
   while rest != no_slot {
-    (one, other) = (rest, @links(order, rest).next)
-    rest = @links(order, other).next
+    (one, other) = (rest, @heap_links(order, rest).next)
+    rest = @heap_links(order, other).next
     pair = if other == no_slot { one } else { @meld(order, one, other) }
-    @links(order, pair).next = replace(edit pairs, pair)
+    @heap_links(order, pair).next = replace(edit pairs, pair)
   }
 
   var root = pairs
-  rest = @links(order, root).next
+  rest = @heap_links(order, root).next
   while rest != no_slot {
-    pair = replace(edit rest, @links(order, rest).next)
+    pair = replace(edit rest, @heap_links(order, rest).next)
     root = @meld(order, root, pair)
   }
 
   root
 }
 
-inline fn Alarms.links(self, order: Order, slot: Slot) -> edit Links {
-  if order is :deadline { @armed.at(slot).by_deadline } else { @armed.at(slot).by_cutoff }
+inline fn Alarms.heap_links(self, order: Order, slot: Slot) -> edit Links {
+  if order is :deadline { @armed.at(slot).links } else { @armed.at(slot).cutoff_links }
 }
 
 inline fn Alarm.key(self, order: Order) -> (Int, Int) {
@@ -177,6 +177,6 @@ pub spec fn Alarms.first_by_cutoff(self, queue: Queue) -> Schedule {
 spec fn Alarms.has_only_relinked(self, before: Alarms) -> Bool {
   (alarms, earlier) = (@armed.slots(), before.armed.slots())
   alarms.size == earlier.size and every slot, alarm in alarms {
-    alarm == Alarm { ..earlier[slot], by_deadline: alarm.by_deadline, by_cutoff: alarm.by_cutoff }
+    alarm == Alarm { ..earlier[slot], links: alarm.links, cutoff_links: alarm.cutoff_links }
   }
 }
