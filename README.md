@@ -174,7 +174,7 @@ That works beside a tight alarm too. Within a run, a loose alarm whose firing is
 | With a tolerance of 100 million | 0.1 s | 0.4 s |
 | None | 0.1 s | 0.1 s |
 
-Most refills aren't simulated one by one, though `refills` counts them all. src/timers.stet explains how for a process on one core, and src/gang.stet for one on several. src/pauses.stet does the same for loose alarms' overruns.
+Most refills aren't simulated one by one, though `refills` counts them all. src/timers.stet explains how for a process on one core, and src/gang.stet for one on several. src/pauses.stet does the same for overruns.
 
 ## What's proved, and what's tested
 The proofs are of the code that the package runs, on any number of cores and after any series of calls. They cover the calls that return, so they don't rule out a panic, an endless loop or a slow call.
@@ -268,4 +268,4 @@ Calls and ids:
 
 slow/claims.sh takes two to six minutes, so the gate doesn't run it. Run it by hand from the project's top after you change the code or its proofs, or run `stet prove --prune`. A proof that passes in the project can still fail in a user's release.
 
-Overflow, indexes and each `require` are checked at run time. So are five things about the lists that the proofs don't follow: only a thread's alarm is paused for the rest of a run, an alarm that fires hasn't ended, a slot that's reused is vacant, a thread that wakes has a live process, and a process that exits is on no core.
+Overflow, indexes and each `require` are checked at run time. So are five things about the lists that the proofs don't follow: an alarm that's resumed as a thread's is a thread's, an alarm that fires hasn't ended, a slot that's reused is vacant, a thread that wakes has a live process, and a process that exits is on no core.

@@ -157,7 +157,7 @@ pub type Kernel {
   threads: Slab<Thread> = Slab<Thread>.new(Thread { process: no_slot }),
   alarms: Alarms = Alarms.new(),
   lookahead: Round = 1,     // About twice the time that `run_until_firing` has lately had to run.
-  is_in_run: Bool = false,  // Alarms can be paused, since `resume_alarms` will follow.
+  is_in_run: Bool = false,  // Alarms can be paused, since `end_pauses` will follow.
 
   // These only matter during a run, and are kept to save allocating them.
   due: List<Size> = [],

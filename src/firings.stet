@@ -17,7 +17,7 @@ const usual_firings = 32
 pub fn Firings.new() -> Firings { Firings {} }
 
 // Says whether an alarm's latest firing has yet to be taken.
-pub inline fn Firings.is_waiting(self, alarm: AlarmId, latest: FiringNumber) -> Bool {
+inline fn Firings.is_waiting(self, alarm: AlarmId, latest: FiringNumber) -> Bool {
   position = @position_of(latest)
   position < @waiting.size and @waiting[position].alarm == alarm
 }

@@ -1,16 +1,25 @@
-// How a process's loose alarms sit out the sums that its tighter ones take during a run.
+// How a repeating alarm sits out part of a run, while its firing waits.
 //
-// While an alarm's firing waits, a sum can only add to its overruns and put off its cutoff. So at
-// an overrun it's paused: it leaves the heap by deadline, and sums no longer find it due. It stays
-// in the heap by cutoff, where it can only be too early, and it catches up if it comes first there.
-// So the process plans for the same cutoffs as if nothing were paused.
+// Until the run is over, such an alarm can only gather overruns, and nobody can see those. So at an
+// overrun it's *paused*: it leaves its heap by deadline, and is no longer found to be due. When
+// it's
+// *resumed*, one division gives all the periods in between. Every one is resumed as the run ends.
+//
+// That's all that a thread's alarm needs. A process's cutoffs decide when its sums come, so its
+// alarms are only paused if it has a heap by cutoff. They stay in that heap, where they can only be
+// too early, and one that comes first there is resumed. So the process plans for the same cutoffs
+// as if nothing were paused.
 
 part of alarms
 
-// The paused alarms of one process, and the total that its latest check found.
-type Pause { alarms: Chain = Chain {}, checked: Ticks = 0 }
+// The paused alarms, of which there are none between runs. A process's may have to be resumed
+// sooner, so each has its own chain. Threads share one, since that saves a lookup in the map.
+type Pauses { of_threads: Chain = Chain {}, of_processes: Map<Slot, ProcessPause> = Map() }
 
-// Does what `fire_due` does, for a process whose tolerances differ. `unpause_all` has to follow.
+// `checked` is the total that the process's latest check found.
+type ProcessPause { alarms: Chain = Chain {}, checked: Ticks = 0 }
+
+// Does what `fire_due` does when it may pause, for a process that has a heap by cutoff.
 pub fn Alarms.fire_or_pause(
   edit self,
   edit queue: Queue,
@@ -21,79 +30,72 @@ pub fn Alarms.fire_or_pause(
   claim not @has_due(queue, used) and @has_only_reported(old self, target, used)
   claim queue.is_held() == (result or (old queue).is_held())
 
-  var has_hit_limit = false
-  while @has_due(queue, used) {
-    // The alarm that this sum was for would most likely have to be unpaused at once.
-    if queue.root != queue.tightest and @can_only_overrun(queue.root) {
-      @fire(queue.root, target, used)
-      @pause(edit queue, queue.root)
-    } else if @fire_first(edit queue, target, used) {
-      has_hit_limit = true
-    }
-  }
-
-  while @armed.at(queue.tightest).is_paused { @unpause(edit queue, queue.tightest, target, used) }
-
-  if edit @pauses.get(process) is some(pause) { pause.checked = used }
+  has_hit_limit = @fire_due(edit queue, target, used, may_pause: true)
+  while @armed.at(queue.tightest).is_paused { @resume(edit queue, queue.tightest, target, used) }
+  if edit @pauses.of_processes.get(process) is some(pause) { pause.checked = used }
   has_hit_limit
 }
 
-// Returns a process that `unpause_all` has to be given, or none if there are no more.
-pub inline fn Alarms.any_pausing_process(self) -> Slot? {
-  if @pauses.is_empty() { none } else { @pauses.key_at(0) }
+// Returns a thread's alarm that `resume` has to be given, or none if there are no more.
+pub inline fn Alarms.any_paused_thread_alarm(self) -> Slot? {
+  if @pauses.of_threads.is_empty() { none } else { @pauses.of_threads.first }
 }
 
-// Brings a process's paused alarms up to its latest check, and puts them back in its queue.
-pub fn Alarms.unpause_all(edit self, edit queue: Queue, process: Slot, target: Target) {
-  claim @has_only_reported(old self, target, (old @pauses).get(process)?.checked else 0)
+// Returns a process that `resume_process` has to be given, or none if there are no more.
+pub inline fn Alarms.any_pausing_process(self) -> Slot? {
+  if @pauses.of_processes.is_empty() { none } else { @pauses.of_processes.key_at(0) }
+}
 
-  used = @pauses.get(process)?.checked else return
-  while not @pauses[process].alarms.is_empty() {
-    @unpause(edit queue, @pauses[process].alarms.first, target, used)
+// Resumes all of a process's paused alarms, as of its latest check.
+pub fn Alarms.resume_process(edit self, edit queue: Queue, process: Slot, target: Target) {
+  claim @has_only_reported(
+    old self,
+    target,
+    (old @pauses).of_processes.get(process)?.checked else 0,
+  )
+
+  used = @pauses.of_processes.get(process)?.checked else return
+  while not @pauses.of_processes[process].alarms.is_empty() {
+    @resume(edit queue, @pauses.of_processes[process].alarms.first, target, used)
   }
 
-  @pauses.swap_remove(process)
+  @pauses.of_processes.swap_remove(process)
 }
 
-inline fn Alarms.can_only_overrun(self, slot: Slot) -> Bool {
-  alarm = @armed.at(slot)
-  alarm.schedule.period != 0 and @firings.is_waiting(alarm.id, alarm.last_firing)
-}
-
-// Pauses an alarm that has just fired.
-fn Alarms.pause(edit self, edit queue: Queue, slot: Slot) {
+// Pauses an alarm that has just had an overrun.
+inline fn Alarms.pause(edit self, edit queue: Queue, slot: Slot, target: Target) {
   claim every used: Int { @owes_as_much_as(old self, used) }
 
-  queue.root = @detach(:deadline, queue.root, slot)
-  @move_cutoff(edit queue, slot)
+  @dequeue_by_deadline(edit queue, slot)
+  @reorder_by_cutoff(edit queue, slot)
   @armed.at(slot).is_paused = true
-  @pauses.get_or_insert(@armed.at(slot).owner, Pause {}).alarms.push(edit @armed, slot)
+  match target {
+    :thread(_) => @pauses.of_threads.push(edit @armed, slot)
+    :process(_) => @pauses.of_processes.get_or_insert(@armed.at(slot).owner, ProcessPause {}).alarms
+      .push(edit @armed, slot)
+  }
 }
 
-fn Alarms.unpause(edit self, edit queue: Queue, slot: Slot, target: Target, used: Ticks) {
+// Reports the periods that have ended since an alarm was paused, and puts it back in its queue.
+pub inline fn Alarms.resume(edit self, edit queue: Queue, slot: Slot, target: Target, used: Ticks) {
   claim not @armed.at(slot).schedule.is_due(used) and @has_only_reported(old self, target, used)
   claim if not (old self).has_due(old queue, used) { not @has_due(queue, used) }
 
-  @unlink_paused(slot)
+  @forget_pause(slot, target)
   if @armed.at(slot).schedule.is_due(used) {
     @fire(slot, target, used)
-    @move_cutoff(edit queue, slot)
+    @reorder_by_cutoff(edit queue, slot)
   }
 
   queue.root = @attach(:deadline, queue.root, slot)
 }
 
-inline fn Alarms.unlink_paused(edit self, slot: Slot) {
+inline fn Alarms.forget_pause(edit self, slot: Slot, target: Target) {
   claim every used: Int { @owes_as_much_as(old self, used) }
 
-  @pauses[@armed.at(slot).owner].alarms.remove(edit @armed, slot)
   @armed.at(slot).is_paused = false
-}
-
-inline fn Alarms.move_cutoff(edit self, edit queue: Queue, slot: Slot) {
-  claim @has_only_relinked(old self)
-  claim every used: Int { @owes_as_much_as(old self, used) }
-
-  rest = @detach(:cutoff, queue.tightest, slot)
-  queue.tightest = @attach(:cutoff, rest, slot)
+  match target {
+    :thread(_) => @pauses.of_threads.remove(edit @armed, slot)
+    :process(_) => @pauses.of_processes[@armed.at(slot).owner].alarms.remove(edit @armed, slot)
+  }
 }

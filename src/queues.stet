@@ -68,11 +68,29 @@ inline fn Alarms.dequeue(edit self, edit queue: Queue, slot: Slot) {
   claim every used: Int { @owes_as_much_as(old self, used) }
 
   if queue.is_mixed() { queue.tightest = @detach(:cutoff, queue.tightest, slot) }
+  @dequeue_by_deadline(edit queue, slot)
+}
+
+// Leaves the alarm in any heap by cutoff.
+inline fn Alarms.dequeue_by_deadline(edit self, edit queue: Queue, slot: Slot) {
+  claim @has_only_relinked(old self)
+  claim every used: Int { @owes_as_much_as(old self, used) }
+
   if slot == queue.root and @heap_links(:deadline, slot).child == no_slot {
     queue.root = no_slot
   } else {
     queue.root = @detach(:deadline, queue.root, slot)
   }
+}
+
+// Mends any heap by cutoff, once this alarm's deadline has changed.
+inline fn Alarms.reorder_by_cutoff(edit self, edit queue: Queue, slot: Slot) {
+  claim @has_only_relinked(old self)
+  claim every used: Int { @owes_as_much_as(old self, used) }
+
+  if not queue.is_mixed() { return }
+  rest = @detach(:cutoff, queue.tightest, slot)
+  queue.tightest = @attach(:cutoff, rest, slot)
 }
 
 // Makes the second heap for alarms that all have one tolerance, as a copy of their first.

@@ -25,7 +25,7 @@ fn Kernel.run_alone(edit self, core: Size, ticks: Ticks) {
   }
 
   @tick_alone(core, left)
-  @resume_alarms()
+  @end_pauses()
 }
 
 // Runs one core up to its next interrupt, for no more than `most` ticks, and returns how long it
@@ -136,7 +136,7 @@ fn Kernel.run_through_interrupts(edit self, last_round: Ticks, ends_at_firing: B
   }
 
   @finish_run()
-  @resume_alarms()
+  @end_pauses()
 }
 
 // Goes to the agenda's next instant and handles it, or returns false if there's none.
