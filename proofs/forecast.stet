@@ -4,6 +4,7 @@
 // those parts add up to the reserve, and the next sum comes as the first core goes past its part.
 
 import ../src/account { Account }
+import ../src/gang { Prediction }
 import ../src/roster { is_ascending }
 import ../src/rounds { Rounds, Turn }
 import ../src/timers { Timers }
@@ -87,12 +88,12 @@ pub spec fn Forecast.last_draw(self) -> Int {
   last_draw_of(@account, @rounds, @turn_at(last_place(@account)))
 }
 
-pub spec fn Forecast.predicts(self, next_sum: Int, last_to_draw: Int, last_draw: Int) -> Bool {
+pub spec fn Forecast.predicts(self, prediction: Prediction) -> Bool {
   if @is_steady() {
     @has_true_cycle()
-      and next_sum == @next_sum()
-      and last_to_draw == @last_to_draw()
-      and last_draw == @last_draw()
+      and prediction.next_sum == @next_sum()
+      and prediction.last_to_draw == @last_to_draw()
+      and prediction.last_draw == @last_draw()
   }
 }
 
