@@ -36,6 +36,9 @@ pub spec data Split {
 // What a core may use without coming back to the account.
 pub data Grant { allowance: Ticks, loan: Budget, share: Ticks }
 
+// What a split gives to each of several cores: a whole share, and no loan.
+pub inline fn Grant.whole(share: Ticks) -> Grant { Grant { allowance: share, loan: 0, share } }
+
 pub fn Account.new() -> Account {
   claim result.banked == 0 and result.running == 0 and not result.has_ceiling()
 

@@ -329,6 +329,8 @@ inline fn Kernel.visit_account(edit self, core: Size) {
   }
 }
 
+// Takes a thread off its core, in the tick when its own limit has fired, unless its process's limit
+// has already done so. A gang that can't spare the core is disbanded first.
 fn Kernel.stop_thread(edit self, slot: Slot, core: Size) {
   spec thread = (old @threads).slots()[slot]
   spec is_ready = (old self).is_sound()
@@ -341,35 +343,53 @@ fn Kernel.stop_thread(edit self, slot: Slot, core: Size) {
     if is_ready { kernel.books().is_timely_sum(owner, used) }
   }
 
-  if @threads.at(slot).state is :running {
-    if @cores[core].gang is some(gang) {
-      proof if is_ready { a_gang_has_its_owners_cores(self, gang) }
-      if @gangs[gang].can_spare_a_core(@rounds.now) {
-        @leave_gang(gang, slot, core)
-        return
-      }
-
-      @disband(gang)
+  if @threads.at(slot).state is not :running { return }
+  if @cores[core].gang is some(gang) {
+    proof if is_ready { a_gang_has_its_owners_cores(self, gang) }
+    if @gangs[gang].can_spare_a_core(@rounds.now) {
+      @leave_gang(gang, slot, core)
+      return
     }
 
-    // A process is checked as its last thread leaves, if any of its alarms is due.
-    process = @cores[core].process
-    if @processes.at(process).account.running == 1 { @resume_process_alarms(process) }
-
-    spec alone = @books()
-    prove if is_ready {
-      @keeps(old self) and alone.awaits_all() and alone.stay(core).gang is none
-    }
-
-    @refills += @timers.refill(core, @rounds.current)
-    proof if is_ready {
-      books.a_busy_core_is_in_its_ring(alone, core, thread.process)
-      books.refilling_keeps_the_books(alone, @books(), core, thread.process, ticks: 0)
-      prove @keeps(old self) and @books().awaits_all() and @can_vacate(slot, @rounds.current)
-    }
-
-    @put_to_sleep(slot)
+    @disband(gang)
   }
+
+  @leave_core(slot, core)
+}
+
+// Takes a thread off a core that's in no gang, partway through a run. `put_to_sleep` expects the
+// process's alarms and the core's refills to be up to date, so this first does what the run put
+// off.
+inline fn Kernel.leave_core(edit self, slot: Slot, core: Size) {
+  spec thread = (old @threads).slots()[slot]
+  spec is_ready = (old self).can_vacate(slot, old @rounds.current)
+    and (old self).books().awaits_all()
+    and thread.used_or_core == core
+  claim if is_ready {
+    @keeps(old self) and @books().awaits_all() and @threads.at(slot).state is :asleep
+  }
+
+  claim before Kernel.fire_process_alarms(kernel, owner, used) {
+    if is_ready { kernel.books().is_timely_sum(owner, used) }
+  }
+
+  // A process is checked as its last thread leaves, if any of its alarms is due.
+  process = @cores[core].process
+  if @processes.at(process).account.running == 1 { @resume_process_alarms(process) }
+
+  spec alone = @books()
+  prove if is_ready {
+    @keeps(old self) and alone.awaits_all() and alone.stay(core).gang is none
+  }
+
+  @refills += @timers.refill(core, @rounds.current)
+  proof if is_ready {
+    books.a_busy_core_is_in_its_ring(alone, core, thread.process)
+    books.refilling_keeps_the_books(alone, @books(), core, thread.process, ticks: 0)
+    prove @keeps(old self) and @books().awaits_all() and @can_vacate(slot, @rounds.current)
+  }
+
+  @put_to_sleep(slot)
 }
 
 inline fn Kernel.grant(edit self, core: Size, round: Ticks, grant: Grant) {
