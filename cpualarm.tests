@@ -163,7 +163,7 @@ test "a core with room of its own can run past the room, which bounds a run that
 
 // ---- Threads' alarms ----
 
-test "a thread's alarm fires once, on the exact tick, though the thread sleeps and moves" {
+test "a thread's alarm fires once, on the exact tick, though the thread sleeps and changes cores" {
   var kernel = Kernel.new(cores: 2)
   (_, threads) = kernel.start_job(1)
   target = Target.thread(threads[0])
@@ -645,7 +645,7 @@ test "ticks past the deadline are paid from extensions, and the limit holds unti
   expect (stop.action, stop.due, stop.overruns) == (:stop, 61, 0) and 61 <= stop.used <= 161
 }
 
-test "extending moves the deadline first, and then checks the target" {
+test "extending adds to the deadline first, and then checks the target" {
   var kernel = Kernel.new(cores: 1, tolerance: 100)
   (job, threads) = kernel.start_job(1)
   limit = kernel.set_limit(:process(job), after: 10)

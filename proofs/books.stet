@@ -3,7 +3,7 @@
 // This is only for proofs, and none of it is compiled. `Kernel.books` reads the books off the real
 // kernel, and the kernel's own methods are proved to keep them sound.
 
-part leavers, moves, theorems
+part changes, leavers, theorems
 
 import ../src/account { Account, Grant }
 import ../src/agenda { Agenda }

@@ -50,7 +50,7 @@ Alarm is Tagged {
 pub type Alarms {
   armed: Slab<Alarm>,
   held: Slab<Alarm>,
-  moved: Map<AlarmId, Place> = Map(),
+  fired_limits: Map<AlarmId, Place> = Map(),  // Their ids no longer give their slots.
   firings: Firings = Firings.new(),
   next_serial: Int = 0,
   pauses: Pauses = Pauses {},
@@ -63,7 +63,7 @@ pub fn Alarms.new() -> Alarms {
 
 // Returns none if the alarm has ended.
 pub inline fn Alarms.find(self, id: AlarmId) -> Place? {
-  if @armed.find(id) is some(slot) { :armed(slot) } else { @moved.get(id) }
+  if @armed.find(id) is some(slot) { :armed(slot) } else { @fired_limits.get(id) }
 }
 
 inline fn Alarms.at(self, place: Place) -> read Alarm {
@@ -110,7 +110,7 @@ pub inline fn Alarms.remove(edit self, edit queue: Queue, slot: Slot) {
   }
 
   @dequeue(edit queue, slot)
-  if @armed.at(slot).id != @armed.id_at(slot) { @moved.swap_remove(@armed.at(slot).id) }
+  if @armed.at(slot).id != @armed.id_at(slot) { @fired_limits.swap_remove(@armed.at(slot).id) }
   @armed.remove(slot)
 }
 

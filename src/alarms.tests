@@ -104,6 +104,6 @@ test "a limit that has fired is kept until its target ends, and no longer" {
   alarms.extend(edit queue, alarms.find(limits[0]) else panic("it's held"), amount: 5, used: 2)
   expect limits.map(id => alarms.find(id) is :held(_)) == [false, true, false]
   alarms.remove_all(edit queue)
-  expect limits.all(id => alarms.find(id) is none) and alarms.moved.is_empty()
+  expect limits.all(id => alarms.find(id) is none) and alarms.fired_limits.is_empty()
   expect queue == Queue.new()
 }

@@ -1,8 +1,8 @@
 // What becomes of a limit once it has fired: it holds its target, until an extension lets it go.
 //
 // It gives up its slot in `armed` as any one-shot alarm does, so the ids of later alarms don't
-// depend on how long it's kept. From then on its id is looked up in `moved`, even once it's armed
-// again in another slot.
+// depend on how long it's kept. From then on its id is looked up in `fired_limits`, even once it's
+// armed again in another slot.
 
 part of alarms
 
@@ -10,7 +10,7 @@ pub fn Queue.is_held(self) -> Bool { not @holders.is_empty() }
 
 pub fn Alarms.is_limit(self, place: Place) -> Bool { @at(place).has(limit_flag) }
 
-// Moves a limit's deadline, and returns where it's now kept. This fires nothing.
+// Adds to a limit's deadline, and returns where it's now kept. This fires nothing.
 pub fn Alarms.extend(
   edit self,
   edit queue: Queue,
@@ -20,7 +20,7 @@ pub fn Alarms.extend(
 ) -> ignorable Place {
   spec before = (old self).at(place)
   spec deadline = before.schedule.deadline + amount
-  claim @at(result).is_moved_from(before, amount) and @firings.waiting == old @firings.waiting
+  claim @at(result).is_extended_from(before, amount) and @firings.waiting == old @firings.waiting
 
   // It lets go exactly when its deadline is beyond the time used.
   claim (result is :held(_)) == (place is :held(_) and deadline <= used)
@@ -47,7 +47,7 @@ fn Alarms.fire_limit(edit self, edit queue: Queue, slot: Slot, target: Target, u
   // Each stop has its own firing, and the limit is kept with the deadline that it fired for.
   claim @firings.waiting.size == old @firings.waiting.size + 1
     and @firings.waiting.last()?.alarm == before.id
-  claim queue.is_held() and @at(:held(queue.holders.first)).is_moved_from(before, 0)
+  claim queue.is_held() and @at(:held(queue.holders.first)).is_extended_from(before, 0)
   claim @has_only_reported(old self, target, used)
 
   limit = @armed.at(slot)
@@ -61,7 +61,7 @@ fn Alarms.rearm(edit self, edit queue: Queue, held: Slot) -> Slot {
   @let_go(edit queue, held)
   slot = @armed.add(limit)
   @enqueue(edit queue, slot)
-  @moved[limit.id] = :armed(slot)
+  @fired_limits[limit.id] = :armed(slot)
   slot
 }
 
@@ -70,17 +70,17 @@ fn Alarms.hold(edit self, edit queue: Queue, limit: Alarm) {
 
   slot = @held.add(limit)
   queue.holders.push(edit @held, slot)
-  @moved[limit.id] = :held(slot)
+  @fired_limits[limit.id] = :held(slot)
 }
 
 fn Alarms.let_go(edit self, edit queue: Queue, slot: Slot) {
   queue.holders.remove(edit @held, slot)
-  @moved.swap_remove(@held.at(slot).id)
+  @fired_limits.swap_remove(@held.at(slot).id)
   @held.remove(slot)
 }
 
 // It's the same limit, with the same tolerance and place among ties, and is due this much later.
-spec fn Alarm.is_moved_from(self, before: Alarm, amount: Int) -> Bool {
+spec fn Alarm.is_extended_from(self, before: Alarm, amount: Int) -> Bool {
   (@id, @serial, @owner) == (before.id, before.serial, before.owner)
     and @schedule.deadline == before.schedule.deadline + amount
     and (@schedule.period, @schedule.tolerance)

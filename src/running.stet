@@ -278,7 +278,7 @@ inline fn Kernel.interrupt(edit self, core: Size) {
   }
 
   prove if is_ready { @keeps(old self) and @books().awaits_all() }
-  proof if is_ready { a_running_thread_has_not_moved(old self, self, thread) }
+  proof if is_ready { a_running_thread_keeps_its_core(old self, self, thread) }
 
   // This comes last, since a stopped thread can only leave once its process has paid for the tick.
   if has_hit_limit { @stop_thread(thread, core) }

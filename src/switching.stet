@@ -1,4 +1,4 @@
-// How the kernel moves threads on and off cores, and in and out of processes.
+// How the kernel puts threads on cores and takes them off, and moves them between processes.
 
 part of cpualarm
 
@@ -75,7 +75,7 @@ inline fn Kernel.put_to_sleep(edit self, slot: Slot) {
     if @alarms.has_due(process.queue, process.account.banked) { @check_process(owner) }
   }
 
-  proof if is_ready { a_running_thread_has_not_moved(asleep, self, slot) }
+  proof if is_ready { a_running_thread_keeps_its_core(asleep, self, slot) }
 }
 
 // Ends a thread and its alarms, and returns the time that it used.
@@ -102,7 +102,7 @@ fn Kernel.change_process(edit self, slot: Slot, owner: Slot) {
     @has_books_of(old self)
   }
 
-  claim @threads.at(slot).process == owner and @has_only_regrouped(old self, slot)
+  claim @threads.at(slot).process == owner and @has_only_changed_process(old self, slot)
 
   @unlink_thread(slot)
   @threads.at(slot).process = owner
@@ -203,7 +203,7 @@ inline fn Kernel.append_thread(edit self, slot: Slot, owner: Slot) {
   @processes.at(owner).last_thread = slot
 }
 
-// Takes a thread out of its process's list. The last thread moves into the gap.
+// Takes a thread out of its process's list. The last thread fills the gap.
 fn Kernel.unlink_thread(edit self, slot: Slot) {
   edit process = @processes.at(@threads.at(slot).process)
   last = process.last_thread
