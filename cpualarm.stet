@@ -446,9 +446,11 @@ pub fn Kernel.extend(edit self, limit: AlarmId, amount: Amount) fails ExtensionR
       edit thread = @threads.at(slot)
       @alarms.extend(edit thread.queue, place, amount, used)
       if thread.state is :running { @set_thread_timer(thread.used_or_core, thread.queue) }
+      prove if (old self).is_wired() { @has_books_of(old self) }
     }
     :process(slot) => {
       @alarms.extend(edit @processes.at(slot).queue, place, amount, used)
+      prove @has_books_of(old self)
       @check_process(slot)
     }
   }

@@ -354,7 +354,14 @@ fn Kernel.stop_thread(edit self, slot: Slot, core: Size) {
     @disband(gang)
   }
 
+  // Disbanding has charged nobody. Without these steps, the proof takes a long search.
+  spec apart = self
+  prove if is_ready {
+    @keeps(old self) and @books().awaits_all() and @can_vacate(slot, @rounds.current)
+  }
+
   @leave_core(slot, core)
+  prove if is_ready { @keeps(apart) and @books().keeps((old self).books()) }
 }
 
 // Takes a thread off a core that's in no gang, partway through a run. `put_to_sleep` expects the
