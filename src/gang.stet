@@ -161,6 +161,9 @@ pub fn Gang.remove(edit self, core: Size, since: Int, account: Account, rounds: 
   place = @roster.count_up_to(core) - 1
   spec cores = @roster.cores
   @roster.remove(place)
+
+  // The roster is sorted and the forecast is in the ring's order, but they still have the same
+  // cores.
   proof books.a_roster_and_its_ring_lose_the_same_core(cores, before.members, place)
   @since -= since
   @leavers += 1
