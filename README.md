@@ -1,18 +1,14 @@
 # cpualarm
-Alarms and limits on the processor time that a thread or a whole process uses, in a simulated kernel with any number of cores. Use it to warn or stop a job after some amount of computing, however long it spent waiting, and to give it more.
+This package sets alarms and limits on the processor time that a thread or a whole process uses, in a simulated kernel with any number of cores. Use it to warn or stop a job after some amount of computing, however long it spent waiting, and then to give it more. An *alarm* only tells you, and can repeat. A *limit* also stops its target.
 
-You are the scheduler: you put threads on cores and let the cores run. Time is in ticks, and you choose how long a tick is.
+You are the scheduler: you put threads on cores and let the cores run. Finding a process's time takes a *sum* over all of its cores, and the kernel keeps those rare. Time is in ticks, and you choose how long a tick is. Choose with care, since [a kernel only lasts for so many](#choosing-a-ticks-length).
 
-**That choice decides how long a kernel lasts.** Each core can count `max_ticks / cores` ticks, where `max_ticks` is 2^61. Idle time counts, and nothing resets it. A run that would go past that is refused as `counter_full`, and `room()` says how many ticks are left.
+## Warning and stopping a job
+1. Make a program with `stet new myserver tool empty`, and go to its folder.
+2. Add the package with `stet add PATH/TO/THIS/FOLDER local/cpualarm`.
+3. Put the code below in src/main.stet, and run it with `stet build && tmp/main`.
 
-| A kernel lasts | 1 core | 256 cores | 4,096 cores |
-|-|-:|-:|-:|
-| If a tick is a nanosecond | 73 years | 104 days | 6.5 days |
-| If a tick is a microsecond | 73,000 years | 285 years | 17 years |
-
-So make a tick at least `lifetime × cores / 2^61` long. For ten years on 4,096 cores that's 561 nanoseconds, so a microsecond will do.
-
-Add the package with `stet add PATH/TO/THIS/FOLDER local/cpualarm`, and then:
+It runs a job on eight cores, with a warning after every 300,000 ticks and a stop after a million. Either may come up to 100 ticks late.
 
 ```stet
 import local/cpualarm { Kernel }
@@ -39,21 +35,67 @@ stop at 1000100, with 0 overruns
 1000100 ticks took 6 sums
 ```
 
+The job passed 300,000, 600,000 and 900,000 ticks before the program took its firings. So it got one warning, and the other two were counted as overruns.
+
 `stet release` of such a program takes a few seconds, even the first time, and needs no grants. It doesn't prove the package's claims again. To do that, run `stet prove deps`. That takes one to three minutes on four cores, and so does the first release of a program whose own claims rest on the package's.
 
-demo/main.stet is a small reporting server. Run it with `stet build demo/main.stet -o tmp/demo && tmp/demo`.
+demo/main.stet is a small reporting server. Run it from this folder with `stet build demo/main.stet -o tmp/demo && tmp/demo`.
+
+## What's proved, in short
+These are proved, on any number of cores and after any series of calls:
+- A process's total only changes in a run, so no sleep, wake, exit or move loses a tick or counts one twice. A run charges it for every tick, as long as it keeps all its cores.
+- A process never runs past the total at which the kernel planned to check it. By each sum that the kernel takes by itself, the time left until that total has at least halved, unless the process has spread to more cores.
+- Given the time used, an alarm isn't early, and reports each period once.
+- An extension grants just its amount, and a thread can't be woken while a limit [holds](#holds-and-extensions) it or its process.
+- A move keeps the thread's own time.
+- A run of all the cores is accepted exactly when it fits in `room()`, and a refused call changes nothing.
+
+For alarms, the single steps are proved, but not the whole way from setting to firing. So **it's only tested that your alarm does fire in time, and that your limit does stop its target.** The counting of a thread's own ticks, the order of firings, the number of sums and the speed are only tested too. The proofs cover the calls that return, so they don't rule out a panic, an endless loop or a slow call.
+
+[The last section](#proofs-and-tests-in-detail) says just how far each proof goes, and what each test checks.
+
+## How alarms and limits behave
+### Tolerance
+A thread's alarm fires on its exact tick, whatever tolerance it's given. A process's alarm may fire up to its `tolerance` late, in ticks of the process's own time, added over all its cores. While the process keeps running, it usually takes nearly all of that.
+
+An alarm or a limit that's given no tolerance has the kernel's. That's 0 by default, which is exact and costs more sums.
+
+### Firings and overruns
+Each time that an alarm or a limit fires, a *firing* waits until you call `take_firings`. It has the `alarm`, its `target` and its `action`, the target's time when it was `due`, and the time `used` when it fired.
+
+It also counts `overruns`. An *overrun* is a period that got no firing of its own, because it ended within the tolerance, or while the alarm's last firing was still waiting to be taken. A limit has none, since each stop has its own firing, even if the last one is still waiting.
+
+### Holds and extensions
+A limit that fires takes its target off its cores, and then *holds* it. While a limit holds a thread or its process, you can't `wake` the thread, and you can't cancel that limit. You can exit the target, or `extend` the limit.
+
+An *extension* adds to a limit's deadline, before or after it fires. Ticks that were used past the old deadline are paid from the extension. Once the deadline is beyond the time used, the limit lets go. It keeps its id, its tolerance and its place among ties, and will fire again unless you cancel it.
+
+Once no limit holds a thread or its process, you can `wake` it. Nothing goes back on a core by itself.
+
+## Choosing a tick's length
+**A tick's length decides how long a kernel lasts.** Each core can count `max_ticks / cores` ticks, where `max_ticks` is 2^61. Idle time counts, and nothing resets it. A run that would go past that is refused as `counter_full`, and `room()` says how many ticks are left.
+
+| A kernel lasts | 1 core | 256 cores | 4,096 cores |
+|-|-:|-:|-:|
+| If a tick is a nanosecond | 73 years | 104 days | 6.5 days |
+| If a tick is a microsecond | 73,000 years | 285 years | 17 years |
+
+So make a tick at least `lifetime × cores / 2^61` long. For ten years on 4,096 cores that's 561 nanoseconds, so a microsecond will do.
+
+`run_until_firing(kernel.room())` runs to the next firing, however far off that is. If none comes, it uses up all the room for good, so give it a shorter bound unless something that's running has an alarm or a limit.
 
 ## Calls
 A target is `:thread(id)` or `:process(id)`. A call that can't be done fails with a `Refusal` (for `extend`, an `ExtensionRefusal`), and changes nothing.
 
 | Call | What it does |
 |-|-|
+| `Kernel.new(cores, tolerance)` | Makes a kernel whose cores are idle. They're numbered from 0. |
 | `spawn_process()`, `spawn_thread(process)` | Makes an empty process, or a sleeping thread. |
 | `wake(thread, core)`, `sleep(thread)`, `thread_on(core)` | Puts a thread on an idle core, takes it off, or says who's there. |
 | `move_thread(thread, process)` | Hands a thread to another process, running or asleep. |
 | `exit_thread(thread)`, `exit_process(process)` | Ends it and its alarms, and returns its final time. |
 | `run(ticks)`, `run_core(core, ticks)` | Lets all the cores run, or just one. |
-| `run_until_firing(ticks)` | Like `run`, but ends at the first firing, and returns how long it ran. That's 0 if a firing is already waiting. |
+| `run_until_firing(ticks)` | Does what `run` does, but ends at the first firing, and returns how long it ran. That's 0 if a firing is already waiting. [Take care with its bound](#choosing-a-ticks-length). |
 | `room()` | Returns the longest `run` or `run_until_firing` that would be accepted now. It changes nothing, takes no sum, and is as quick on any number of cores. |
 | `set_alarm(target, after, period, tolerance)` | Fires after that many more ticks, and repeats if there's a period. |
 | `set_limit(target, after, tolerance)` | Fires after that many more ticks, takes the target off its cores, and holds it. |
@@ -63,15 +105,7 @@ A target is `:thread(id)` or `:process(id)`. A call that can't be done fails wit
 | `take_firings()` | Returns the firings since the last call, oldest first. |
 | `check(target)` | Fires whatever is due now, and returns the exact time used. |
 | `used(target)` | Returns the exact time used, and changes nothing. |
-| `sums`, `refills` | How many sums the kernel has needed, and how many allowances it renewed without one. |
-
-`run_until_firing(kernel.room())` runs to the next firing, however far off that is. If none comes, it uses up all the room for good, so give it a shorter bound unless something that's running has an alarm or a limit.
-
-A thread's alarm fires on its exact tick, whatever tolerance it's given. A process's alarm may fire up to its `tolerance` late, in ticks of the process's own time, added over all its cores. While the process keeps running it usually takes nearly all of that. An alarm or a limit that's given no tolerance has the kernel's. That's 0 by default, which is exact and costs more sums.
-
-A limit that has fired *holds* its target until extensions put its deadline beyond the time used. Then it lets go, and will fire again under the same id. Ticks that were used past the old deadline are paid from the extension. Once no limit holds a thread or its process, you can `wake` it. Nothing goes back on a core by itself.
-
-An *overrun* is a period that got no firing of its own, because it ended within the tolerance, or while the alarm's last firing was still waiting to be taken. A limit has none, since each stop has its own firing.
+| `sums`, `refills` | Give how many sums the kernel has needed, and how many allowances it renewed without one. |
 
 ## Topping up a limit
 An extension of 0 or less panics, so only extend a limit that has less than you want. `top_up` leaves at least the time wanted, whether the limit has less, as much or more, or holds its target. It does nothing to a limit that has ended.
@@ -146,7 +180,7 @@ A move takes no sum, and costs about as much as a sleep and a wake, however many
 ## How sums stay rare
 A tick only moves its own core's counter. An alarm's *cutoff* is its deadline plus its own tolerance. At each sum, half the time that's left until a process's earliest cutoff is split into allowances for its running cores, and half is kept in reserve. A core that runs out, or a thread that wakes, draws on the reserve. A thread that sleeps or exits gives back what it didn't use. The next sum comes when a core runs out and the reserve is empty.
 
-So an alarm takes at worst about 2 + log2(amount / (tolerance + 1)) sums, including the one that sets it, and usually two or three if its cores run evenly. Each alarm goes by its own tolerance, and an extension counts as a new setting. A process that spreads onto more cores than before can take one more for each doubling of its cores.
+So an alarm takes at worst about 2 + log2(amount / (tolerance + 1)) sums, including the one that sets it. If its cores run evenly, it usually takes far fewer: two or three on a few cores, and mostly three to five for an exact limit on 256 to 4,096. Each alarm goes by its own tolerance, and an extension counts as a new setting. A process that spreads onto more cores than before can take one more for each doubling of its cores.
 
 ## Speed
 bench/server.stet is a busy reporting server, with 2,000 jobs on 256 cores. Its 50 million sleeps and wakes, with 16 million firings, take 4 to 7 seconds and 2.2 MB, including its own scheduler.
@@ -176,10 +210,9 @@ That works beside a tight alarm too. Within a run, a loose alarm whose firing is
 
 Most refills aren't simulated one by one, though `refills` counts them all. src/timers.stet explains how for a process on one core, and src/gang.stet for one on several. src/pauses.stet does the same for overruns.
 
-## What's proved, and what's tested
-The proofs are of the code that the package runs, on any number of cores and after any series of calls. They cover the calls that return, so they don't rule out a panic, an endless loop or a slow call.
-
-Each rule below is proved only as far as its points go. For alarms, the single steps are proved, but not the whole way from setting to firing. So **it's only tested that your alarm does fire in time, and that your limit does stop its target.**
+## Proofs and tests in detail
+### What's proved
+The proofs are of the code that the package runs, and cover the calls that return. Each rule below is proved only as far as its points go, and [the rest is only tested](#whats-only-tested).
 
 **A process's total is exact.**
 - `used`, `check`, `exit_process` and every sum give its ticks on the cores that it has left, plus its ticks on those that it's on.
@@ -221,7 +254,7 @@ Each rule below is proved only as far as its points go. For alarms, the single s
 
 The claims on the public calls are in cpualarm.stet. proofs/books.stet defines their terms, and proofs/theorems.stet has `no_alarm_is_missed` and `each_sum_halves_the_time_left`. To read a file without its proofs, run `stet doc FILE --code`.
 
-### Where the proofs stop
+### What's only tested
 These are only tested, so the rules in NOTES.md aren't proved from end to end.
 
 Alarms and limits:
@@ -229,7 +262,7 @@ Alarms and limits:
 - That a target's alarms are in line by deadline, and that a process's ceiling really is one tick below its earliest cutoff.
 - That what's due fires when you check or set an alarm on a process, and when its last thread leaves its core.
 - That a thread's alarm fires on its exact tick, and that a run counts all its overruns.
-- That a process's alarm that a run has paused catches up in time, with the total of the process's last check.
+- That an alarm that a run has paused catches up in time, and that a process's does so with the total of its last check.
 - That `cancel` removes just its own alarm.
 
 Stops:
@@ -253,19 +286,29 @@ Calls and ids:
 - That a process's threads and alarms end with it, including a thread that has moved in, and not one that has moved out.
 - That ids aren't reused.
 
+### What each test checks
+`stet test --scripts` runs all of these but the last.
+
 | Test | What it checks |
 |-|-|
+| cpualarm.tests | Worked cases of each call, by topic. |
 | tests/model.tests | That no alarm or limit is early or late, that totals are exact, that every period is reported, that a stopped target uses nothing, and that a move keeps a thread's own time. It checks those after every step of random schedules on up to 300 cores, against a model that counts each tick. It also judges firings that wait, their order, and where `run_until_firing` ends. |
 | tests/sums.tests | That sums stay within their bound, for one-shot and repeating alarms, their own tolerances, extensions, moves, processes that spread, and each way to run the cores. |
 | tests/long.tests | That threads' alarms report every period, however short, on runs too long to take a step for each. |
 | tests/room.tests | That a run is accepted exactly when it fits in the room, and that the room itself is right, against a count of each core's ticks as kernels wear out. |
 | tests/same.tests | That every answer is the same as that of tests/plain, a slower kernel that takes one interrupt at a time. Alarms' ids are only compared until a limit first lets go. |
 | src/alarms.tests, src/roster.tests | The queues, and a gang's cores, against plain lists. |
-| test/readme.sh, test/programs.sh, test/large.sh | That you can use the package as this page says, with no changes and no grants. New programs outside the project add the package, and are built, released and run: the examples above, the demo and four more. One has a million limits, threads and extensions, and one makes three million moves. `stet test --scripts` runs these. |
+| test/readme.sh, test/programs.sh, test/large.sh | That you can use the package as this page says, with no changes and no grants. New programs outside the project add the package, and are built, released and run: the examples above, the demo and four more. One has a million limits, threads and extensions, and one makes three million moves. |
 | test/recipe.sh | `top_up`, as it's written above, on limits in every state and with the largest amounts. |
 | test/speed.sh | That long runs stay quick: those of wide jobs whose threads are stopped one by one, on up to 200,000 cores, and those with up to 10,000 loose alarms beside tight ones. |
 | slow/claims.sh | That the package's claims can be proved in such a program, with no saved proofs, both by `stet prove deps` and by a release. |
 
 slow/claims.sh takes two to six minutes, so the gate doesn't run it. Run it by hand from the project's top after you change the code or its proofs, or run `stet prove --prune`. A proof that passes in the project can still fail in a user's release.
 
-Overflow, indexes and each `require` are checked at run time. So are five things about the lists that the proofs don't follow: an alarm that's resumed as a thread's is a thread's, an alarm that fires hasn't ended, a slot that's reused is vacant, a thread that wakes has a live process, and a process that exits is on no core.
+### What's checked at run time
+Overflow, indexes and each `require` are checked at run time. So are five things about the lists that the proofs don't follow:
+- An alarm that's resumed as a thread's is a thread's.
+- An alarm that fires hasn't ended.
+- A slot that's reused is vacant.
+- A thread that wakes has a live process.
+- A process that exits is on no core.
