@@ -44,7 +44,7 @@ demo/main.stet is a small reporting server. Run it from this folder with `stet b
 ## What's proved, in short
 These are proved, on any number of cores and after any series of calls:
 - A process's total only changes in a run, so no sleep, wake, exit or move loses a tick or counts one twice. A run charges it for every tick, as long as it keeps all its cores.
-- A process never runs past the total at which the kernel planned to check it. By each sum that the kernel takes by itself, the time left until that total has at least halved, unless the process has spread to more cores.
+- A process keeps to the ceiling that the kernel sets on its time, and is one tick above it at most when a run takes a sum. By each sum that the kernel takes by itself, the time left below that ceiling has at least halved, unless the process has spread to more cores.
 - Given the time used, an alarm isn't early, and reports each period once.
 - An extension grants just its amount, and a thread can't be woken while a limit [holds](#holds-and-extensions) it or its process.
 - A move keeps the thread's own time.

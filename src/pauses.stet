@@ -1,9 +1,8 @@
 // How a repeating alarm sits out part of a run, while its firing waits.
 //
 // Until the run is over, such an alarm can only gather overruns, and nobody can see those. So at an
-// overrun it's *paused*: it leaves its heap by deadline, and is no longer found to be due. When
-// it's
-// *resumed*, one division gives all the periods in between. Every one is resumed as the run ends.
+// overrun it's *paused*: it leaves its heap by deadline, and is no longer found to be due. Once it
+// is *resumed*, one division gives all the periods in between. A run resumes them all as it ends.
 //
 // That's all that a thread's alarm needs. A process's cutoffs decide when its sums come, so its
 // alarms are only paused if it has a heap by cutoff. They stay in that heap, where they can only be
@@ -71,8 +70,10 @@ inline fn Alarms.pause(edit self, edit queue: Queue, slot: Slot, target: Target)
   @armed.at(slot).is_paused = true
   match target {
     :thread(_) => @pauses.of_threads.push(edit @armed, slot)
-    :process(_) => @pauses.of_processes.get_or_insert(@armed.at(slot).owner, ProcessPause {}).alarms
-      .push(edit @armed, slot)
+    :process(_) => {
+      edit pause = @pauses.of_processes.get_or_insert(@armed.at(slot).owner, ProcessPause {})
+      pause.alarms.push(edit @armed, slot)
+    }
   }
 }
 

@@ -365,8 +365,7 @@ fn Kernel.stop_thread(edit self, slot: Slot, core: Size) {
 }
 
 // Takes a thread off a core that's in no gang, partway through a run. `put_to_sleep` expects the
-// process's alarms and the core's refills to be up to date, so this first does what the run put
-// off.
+// process's alarms and the core's refills to be up to date, and the run has put those off.
 inline fn Kernel.leave_core(edit self, slot: Slot, core: Size) {
   spec thread = (old @threads).slots()[slot]
   spec is_ready = (old self).can_vacate(slot, old @rounds.current)

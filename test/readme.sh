@@ -2,7 +2,7 @@
 # A new program that follows README.md builds, prints what it shows, and can be released.
 . tests/user/helpers.sh
 
-# Takes a name for an example, and some words from its code. It has to print what's on standard input.
+# Tries an example, given a name and some words of its code. It has to print standard input.
 try_example() (
   cat > "$work/expected"
   readme_example text "$2" | diff "$work/expected" -
